@@ -1,0 +1,12 @@
+// What the store fails with when a file doesn't hold what was saved in it. No crash can cause this.
+pub type Damaged = page(Int) | log(position: Int) | checkpoint
+
+pub Damaged is Shown {
+  fn text(self) -> LogLine {
+    match self {
+      :page(number) => "page {number} is damaged"
+      :log(position) => "the log is damaged or missing at position {position}"
+      :checkpoint => "the checkpoint is damaged"
+    }
+  }
+}

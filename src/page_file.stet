@@ -1,0 +1,45 @@
+// The file of pages. Each page has two slots, side by side, so that a new copy can be written
+// without putting the last safe one at risk.
+import io
+import ./damage { Damaged }
+import ./page { Page, PageNumber, stored_size }
+
+pub type PageCount = Int where 1 <= it <= 1 << 32
+pub type Slot = first | second
+
+pub fn Slot.other(self) -> Slot {
+  if self is :first { :second } else { :first }
+}
+
+// Which version of a page the file holds, and where. Version 0 is blank, and is never written.
+pub data PageCopy { version: Size = 0, slot: Slot = :first }
+
+pub type PageFile { file: io.File }
+
+// Writes every slot now, since on some file systems a failed sync ruins a new block for good.
+pub fn create(folder: Path, page_count: PageCount) {
+  slots = [u8(0); 2 * stored_size]
+  io.save_with("{folder}/pages", add => for _ in 0..page_count { add(slots) })
+}
+
+pub fn open(folder: Path) -> PageFile {
+  PageFile { file: io.open_to_write("{folder}/pages", create: false) }
+}
+
+fn position_of(number: PageNumber, slot: Slot) -> Size { (2 * number + Int(slot)) * stored_size }
+
+pub fn PageFile.read(self, number: PageNumber, wanted: PageCopy) -> Page {
+  claim if succeeds { result.number == number and result.version == wanted.version }
+
+  if wanted.version == 0 { return Page.blank(number) }
+  var stored = [u8(0); stored_size]
+  size = @file.read_at(position_of(number, wanted.slot), edit stored)
+  page.decode(stored[..size], number, wanted.version) else fail Damaged.page(number)
+}
+
+// The copy isn't durable until `sync`.
+pub fn PageFile.write(self, contents: Page, slot: Slot) {
+  @file.write_at(position_of(contents.number, slot), contents.encode())
+}
+
+pub fn PageFile.sync(self) { @file.sync() }

@@ -1,0 +1,32 @@
+import system { FakeDisk }
+
+with Fs, Disk, FileInfo, FileControl = FakeDisk.new()
+
+fn filled(number: PageNumber, version: Size) -> Page {
+  Page { number, version, body: [u8(number * 10 + version); page.body_size] }
+}
+
+test "every slot keeps its own copy" {
+  create(".", 2)
+  pages = open(".")
+  for number in 0..2 {
+    for slot in Slot.all { pages.write(filled(number, 1 + Int(slot)), slot) }
+  }
+
+  for number in 0..2 {
+    expect pages.read(number, PageCopy { version: 1, slot: :first }) == filled(number, 1)
+    expect pages.read(number, PageCopy { version: 2, slot: :second }) == filled(number, 2)
+    expect pages.read(number, PageCopy {}) == Page.blank(number)
+  }
+}
+
+test "a stale, unwritten or cut off copy is damage" {
+  create(".", 2)
+  pages = open(".")
+  pages.write(filled(1, 1), :second)
+  expect pages.read(1, PageCopy { version: 2, slot: :second }) fails Damaged.page(1)
+  expect pages.read(1, PageCopy { version: 1, slot: :first }) fails Damaged.page(1)
+
+  io.open_to_write("pages").resize(4 * stored_size - 1)
+  expect pages.read(1, PageCopy { version: 1, slot: :second }) fails Damaged.page(1)
+}
