@@ -1,0 +1,89 @@
+// The log's format. A record holds one change, and a commit is a run of records whose last one is
+// marked. A position counts bytes from the start of the first log that the store ever had.
+import crc
+import ./page { Change, Offset, PageNumber }
+
+// A record is its checksum (4 bytes), the position of its commit (8), the page (4), the page's new
+// version (8), the change's offset (2) and size (2), the mark (1), and then the change's bytes.
+const header_size = 29
+
+// A change, with the version that it gives its page.
+pub data Record { version: Size, change: Change }
+
+// Where a record is in the log.
+pub data Place { position: Size, size: u16 }
+
+// All that a restart keeps of a record.
+pub data Summary { page: PageNumber, version: Size, place: Place }
+
+// Each store has a random salt, so that nothing inside a change can pass for a record.
+fn checksum(salt: u32, position: Size, record: [u8]) -> u32 {
+  crc.crc32c(salt ^ u32.wrap(position), record[4..])
+}
+
+pub fn encode_commit(records: [Record], salt: u32, position: Size) -> List<u8> {
+  var out = List<u8>()
+  for index, record in records {
+    at = out.size
+    out.put_le32(0)
+    out.put_le64(u64(position))
+    out.put_le32(u32(record.change.page))
+    out.put_le64(u64(record.version))
+    out.put_le16(u16(record.change.offset))
+    out.put_le16(u16(record.change.bytes.size))
+    out.push(if index == records.size - 1 { 1 } else { 0 })
+    out.extend(record.change.bytes)
+    out.store_le32(at, checksum(salt, position + at, out[at..]))
+  }
+
+  out
+}
+
+data Header { commit: Size, summary: Summary, offset: Offset, is_last: Bool }
+
+// Returns none unless `bytes` begins with an intact record that was written at this position.
+fn read_header(bytes: [u8], salt: u32, position: Size) -> Header? {
+  if bytes.size < header_size { return none }
+  commit = try Size.of(bytes.load_le64(4))
+  version = try Size.of(bytes.load_le64(16))
+  offset = try Offset.of(bytes.load_le16(24))
+  change_size = Int(bytes.load_le16(26))
+  if commit > position or version == 0 or change_size > page.body_size - offset { return none }
+
+  size = header_size + change_size
+  if bytes.load_le32(0) != checksum(salt, position, try bytes.slice(0, size)) { return none }
+  place = Place { position, size: u16(size) }
+  summary = Summary { page: bytes.load_le32(12), version, place }
+  Header { commit, summary, offset, is_last: bytes[28] == 1 }
+}
+
+pub fn decode(bytes: [u8], salt: u32, position: Size) -> Record? {
+  Header { summary, offset, .. } = try read_header(bytes, salt, position)
+  change = Change { page: summary.page, offset, bytes: bytes[header_size..summary.place.size] }
+  Record { version: summary.version, change }
+}
+
+// Returns the size of the commit that `bytes` begins with, and fills `found` with its records. It
+// returns none unless all of the commit is there. `position` may be partway through a commit.
+pub fn scan_commit(bytes: [u8], salt: u32, position: Size, edit found: List<Summary>) -> Size? {
+  found.clear()
+  var at = 0
+  loop {
+    header = try read_header(bytes[at..], salt, position + at)
+    found.push(header.summary)
+    at += header.summary.place.size
+    if header.is_last { return at }
+  }
+}
+
+// `bytes` begins with a commit that isn't whole. A commit is only written once the one before it is
+// safe, so a record of a later one shows that this is damage, and not a write that was cut off.
+pub fn has_later_commit(bytes: [u8], salt: u32, position: Size) -> Bool {
+  for at in 0..bytes.size {
+    if read_header(bytes[at..], salt, position + at) is some(header) and header.commit > position {
+      return true
+    }
+  }
+
+  false
+}
