@@ -1,0 +1,125 @@
+// The write-ahead log, kept as segment files that are named by the position of their first byte.
+// A segment is created whole, with its first commit in it, and gives way where the next one starts.
+import io
+import ./damage { Damaged }
+import ./record { Place, Record, Summary }
+
+const max_open_segments = 64
+
+// A stretch of the log, from `start` up to but not including `end`.
+pub data Extent { start: Size = 0, end: Size = 0 }
+
+// `tail` is the last segment, if this run created it. An earlier run's may end in a torn write, so
+// nothing is ever added to one.
+pub type Wal {
+  folder: Path,
+  salt: u32,
+  segment_bytes: Size,
+  starts: List<Size>,
+  pub readonly end: Size,
+  tail: io.File? = none,
+  readers: Map<Size, io.File> = Map(),
+}
+
+fn segment_path(folder: Path, start: Size) -> Path { "{folder}/log-{start.zero_pad(17)}" }
+
+fn start_in_name(name: Str) -> Size? {
+  digits = try name.strip_prefix("log-")
+  if digits.size != 17 { return none }
+  Size.of(try digits.parse_digits(10))
+}
+
+// Scans the log from `known.start`, and passes each record of each whole commit to `found`, in
+// order. `known` is the part that a checkpoint saw, so it has to be there.
+pub fn open(
+  folder: Path,
+  salt: u32,
+  known: Extent,
+  segment_bytes: Size,
+  found: fn(Summary) fails Damaged,
+) -> Wal {
+  starts = io.list_names(folder).filter_map(name => start_in_name(name))
+  var position = known.start, last_commit = List<u8>(), summaries = List<Summary>()
+  for index, start in starts {
+    next = starts.get(index + 1)
+    if next is some(limit) and limit <= position { continue }
+    if start > position { fail Damaged.log(position) }
+
+    var bytes = io.read(segment_path(folder, start))
+    if next is some(limit) { bytes.truncate(limit - start) }
+    while bytes.slice(position - start, bytes.size) is some(rest) {
+      size = record.scan_commit(rest, salt, position, edit summaries) else {
+        if position == start or record.has_later_commit(rest, salt, position) {
+          fail Damaged.log(position)
+        }
+
+        break
+      }
+
+      for summary in summaries { found(summary) }
+      last_commit.clear()
+      last_commit.extend(rest[..size])
+      position += size
+    }
+  }
+
+  if position < known.end { fail Damaged.log(position) }
+  var wal = Wal { folder, salt, segment_bytes, starts, end: position }
+
+  // The last commit may never have been synced. If its sync failed, it reads back but no later sync
+  // will save it, so it's written again before anybody can see it.
+  if position > known.end { wal.start_segment(position - last_commit.size, last_commit) }
+  wal
+}
+
+fn Wal.start_segment(edit self, start: Size, commit: [u8]) {
+  path = segment_path(@folder, start)
+  io.save(path, commit)
+  if @starts.last() != start { @starts.push(start) }
+  @tail = io.open_to_write(path, create: false)
+}
+
+// Adds one commit, which is durable when this returns. After a failure, open the log again.
+pub fn Wal.append(edit self, records: [Record]) {
+  require not records.is_empty()
+
+  commit = record.encode_commit(records, @salt, @end)
+  if @tail is some(file) and @starts.last() is some(start) and @end - start < @segment_bytes {
+    file.write_at(@end - start, commit)
+    file.sync()
+  } else {
+    @start_segment(@end, commit)
+  }
+
+  @end += commit.size
+}
+
+pub fn Wal.read(edit self, place: Place) -> Record {
+  index = @starts.partition_point(start => start <= place.position) - 1
+  start = @starts.get(index) else panic("a record was released while its page was behind")
+  if not @readers.has(start) {
+    if @readers.size >= max_open_segments { @readers.clear() }
+    @readers[start] = io.open(segment_path(@folder, start))
+  }
+
+  stored = @readers[start].read_exact(place.position - start, place.size)
+    else fail Damaged.log(place.position)
+  record.decode(stored, @salt, place.position) else fail Damaged.log(place.position)
+}
+
+// Removes the segments that hold nothing from `position` on, except one that's being added to.
+pub fn Wal.release_before(edit self, position: Size) {
+  while @starts.first() is some(start) {
+    if (@starts.get(1) else @end) > position or (@starts.size == 1 and @tail is not none) { break }
+    _ = @readers.swap_remove(start)
+
+    // If a power cut brings it back, the next scan skips it.
+    io.remove(segment_path(@folder, start), durable: false)
+    _ = @starts.remove(0)
+  }
+}
+
+// The next commit will start a new segment, so the last one can be released too.
+pub fn Wal.close_segment(edit self) { @tail = none }
+
+pub fn Wal.kept_bytes(self) -> Int { @end - (@starts.first() else @end) }

@@ -1,0 +1,100 @@
+import system { FakeDisk }
+import ./page { Change }
+
+with Fs, Disk, FileInfo, FileControl = FakeDisk.new()
+
+// Each commit here takes 30 bytes, so a segment holds two.
+const commit_size = 30
+const small_segment = 60
+
+fn numbered(version: Size) -> Record {
+  Record { version, change: Change { page: 0, offset: 0, bytes: [u8(version)] } }
+}
+
+fn reopen(known: Extent = Extent {}) -> Wal {
+  open(".", 1, known, small_segment, _ => {})
+}
+
+fn with_commits(count: Size) -> Wal {
+  var wal = reopen()
+  for version in 1..=count { wal.append([numbered(version)]) }
+  wal
+}
+
+// Opens the log, and reads back each record that the scan finds.
+fn versions(known: Extent = Extent {}) -> List<Size> {
+  var places = List<Place>(), found = List<Size>()
+  var wal = open(".", 1, known, small_segment, summary => places.push(summary.place))
+  for place in places { found.push(wal.read(place).version) }
+  found
+}
+
+fn segment(start: Size) -> Text { "log-{start.zero_pad(17)}" }
+
+test "commits survive a power cut, and any number of restarts" {
+  _ = with_commits(each(3, 4))
+  Disk.restart(0)
+  before = versions()
+  expect before.size >= 3 and versions() == before
+
+  var wal = reopen()
+  wal.append([numbered(9)])
+  expect versions() == before + [9]
+}
+
+test "there can be more segments than open files" {
+  _ = with_commits(200)
+  expect versions() == List.filled_by(200, i => i + 1)
+}
+
+test "a torn last commit is dropped, and the log goes on" {
+  _ = with_commits(4)
+  size = each(30..60)
+  Fs.files[segment(60)].truncate(size)
+  var wal = reopen()
+  wal.append([numbered(9)])
+  expect versions() == [1, 2, 3, 9]
+}
+
+test "a commit whose sync failed stays, once a restart has shown it" {
+  var wal = with_commits(1)
+  Fs.failing_syncs = 1
+  expect wal.append([numbered(2)]) fails io.Error { .. }
+  expect versions() == [1, 2]
+  Disk.restart(0)
+  expect versions() == [1, 2]
+}
+
+test "damage before the last commit is refused" {
+  _ = with_commits(4)
+  at = each(0..90)
+  Fs.files[segment(at / 60 * 60)][at % 60] ^= 1
+  expect versions() fails Damaged.log(at / commit_size * commit_size)
+}
+
+test "a missing segment is refused" {
+  _ = with_commits(6)
+  start = each(0, 60, 120)
+  io.remove("./{segment(start)}")
+  expect versions(Extent { start: 0, end: 180 }) fails Damaged.log(start)
+}
+
+test "only segments that end before the position are released" {
+  var wal = with_commits(6)
+  position = each(0..=6) * commit_size
+  wal.release_before(position)
+  expect wal.kept_bytes() == 180 - min(position / 60 * 60, 120)
+  expect versions(Extent { start: position, end: 180 }).size == 6 - position / commit_size
+}
+
+test "a log that was released whole goes on from where it ended" {
+  var wal = with_commits(3)
+  wal.close_segment()
+  wal.release_before(90)
+  Disk.restart(each(0..6))  // This may bring some segments back.
+
+  known = Extent { start: 90, end: 90 }
+  wal = reopen(known)
+  wal.append([numbered(4)])
+  expect versions(known) == [4]
+}
