@@ -1,0 +1,77 @@
+// What the store knows of each page without reading it: which copies of it are in the page file,
+// and where in the log to find the changes that they lack.
+import ./damage { Damaged }
+import ./page { PageNumber }
+import ./page_file { PageCopy, Slot }
+import ./record { Place, Summary }
+
+// `saved` is the copy that the checkpoint names, and the only one that a restart trusts. `newest`
+// is that one, or a later one in the other slot. `missing` has the changes after it, oldest first.
+pub data Entry { saved: PageCopy, newest: PageCopy, missing: List<Place> = [] }
+
+pub fn Entry.is_behind(self) -> Bool { not @missing.is_empty() }
+pub fn Entry.spare_slot(self) -> Slot { @saved.slot.other() }
+
+// `backlog` counts the pages that are behind. `queue` has them in the order that they fell behind,
+// along with some that have been repaired since.
+pub type PageTable {
+  pub readonly entries: List<Entry>,
+  pub readonly backlog: Size = 0,
+  queue: Deque<PageNumber> = Deque(),
+}
+
+pub fn PageTable.new(copies: [PageCopy]) -> PageTable {
+  PageTable { entries: copies.map(saved => Entry { saved, newest: saved }) }
+}
+
+// Takes the next record of a restart's scan. A gap in a page's versions means that one was lost.
+pub fn PageTable.note(edit self, found: Summary) {
+  if found.page >= @entries.size { fail Damaged.log(found.place.position) }
+  edit entry = @entries[found.page]
+  if found.version <= entry.newest.version { return }
+  if found.version != entry.newest.version + entry.missing.size + 1 {
+    fail Damaged.log(found.place.position)
+  }
+
+  if not entry.is_behind() {
+    @backlog += 1
+    @queue.push_back(found.page)
+  }
+
+  entry.missing.push(found.place)
+}
+
+// Records that this version of the page, which lacks nothing, is now in its spare slot.
+pub fn PageTable.note_written(edit self, number: PageNumber, version: Size) {
+  edit entry = @entries[number]
+  if entry.is_behind() { @backlog -= 1 }
+  entry.newest = PageCopy { version, slot: entry.spare_slot() }
+  entry.missing = []
+}
+
+// Returns the page that has been behind the longest, since that one holds on to the most log. Each
+// page is only offered once, so one that can't be repaired doesn't hold up the others.
+pub fn PageTable.next_to_repair(edit self) -> PageNumber? {
+  while @queue.pop_front() is some(number) {
+    if @entries[number].is_behind() { return number }
+  }
+
+  none
+}
+
+// Returns the position of the oldest change that a page lacks, or `log_end` if there's none.
+pub fn PageTable.oldest_missing(self, log_end: Size) -> Size {
+  var oldest = log_end
+  for entry in @entries {
+    if entry.missing.first() is some(place) { oldest = min(oldest, place.position) }
+  }
+
+  oldest
+}
+
+pub fn PageTable.newest_copies(self) -> List<PageCopy> { @entries.map(entry => entry.newest) }
+
+// Call this once a checkpoint names the newest copies.
+pub fn PageTable.note_saved(edit self) {
+  for edit entry in @entries { entry.saved = entry.newest }
+}
