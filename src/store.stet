@@ -1,0 +1,130 @@
+// A page store that accepts work as soon as it has scanned its log. A page that's behind is
+// repaired when a request first needs it. Dropping a Store is the same as killing its process.
+import io
+import ./checkpoint { Checkpoint }
+import ./damage { Damaged }
+import ./page { Change, Page, PageNumber }
+import ./page_file { PageCopy, PageCount, PageFile }
+import ./page_table { PageTable }
+import ./record { Record }
+import ./wal { Extent, Wal }
+
+pub data Tuning {
+  segment_bytes: Size = 4 << 20,  // a log file takes no more commits once it's this large
+}
+
+pub type Refusal = folder_not_empty | in_use | no_such_page(Int) | stopped
+
+pub Refusal is Shown {
+  fn text(self) -> LogLine {
+    match self {
+      :folder_not_empty => "a new store needs an empty folder"
+      :in_use => "the store is open in another process"
+      :no_such_page(number) => "there's no page {number}"
+      :stopped => "the store stopped after a disk failure, and has to be opened again"
+    }
+  }
+}
+
+// `is_stopped` is set while the files are being changed, and stays set if that fails, since it's
+// then unknown what they hold. Only a restart can find out.
+pub type Store {
+  pages: PageFile,
+  wal: Wal,
+  table: PageTable,
+  is_stopped: Bool = false,
+  _lock: io.Lock,
+}
+
+fn lock(folder: Path) -> io.Lock {
+  io.lock("{folder}/", wait: 0s) catch io.Error { reason: :busy, .. } { fail Refusal.in_use }
+}
+
+// Makes a store of blank pages. It only counts as one once the checkpoint is there.
+pub fn create(folder: Path, page_count: PageCount) {
+  io.make_folders(folder)
+  _lock = lock(folder)
+  if not io.list_names(folder).is_empty() { fail Refusal.folder_not_empty }
+
+  page_file.create(folder, page_count)
+  copies = List.filled(page_count, PageCopy {})
+  checkpoint.save(folder, Checkpoint { salt: u32(Random.below(1 << 32)), log: Extent {}, copies })
+}
+
+// Reads the checkpoint and scans the log, but reads no page.
+pub fn open(folder: Path, tuning: Tuning = Tuning {}) -> Store {
+  held = lock(folder)
+  Checkpoint { salt, log, copies } = checkpoint.load(folder)
+
+  // The last run may have been killed just after it renamed the checkpoint. If a power cut brought
+  // the old one back, that would name slots that this run has written over.
+  io.sync(folder)
+
+  pages = page_file.open(folder)
+  var table = PageTable(copies)
+  scanned = wal.open(folder, salt, log, tuning.segment_bytes, found => table.note(found))
+  Store { pages, wal: scanned, table, _lock: held }
+}
+
+pub fn Store.page_count(self) -> Size { @table.entries.size }
+
+// The number of pages that are still behind.
+pub fn Store.backlog(self) -> Size { @table.backlog }
+
+// The number of changes that a request for this page would have to replay first.
+pub fn Store.missing_changes(self, number: PageNumber) -> Size {
+  entry = @table.entries.get(number) else fail Refusal.no_such_page(number)
+  entry.missing.size
+}
+
+pub fn Store.log_bytes(self) -> Int { @wal.kept_bytes() }
+
+// Returns the page with every committed change in it, and repairs it first if it's behind.
+pub fn Store.read(edit self, number: PageNumber) -> Page {
+  if @is_stopped { fail Refusal.stopped }
+  if number >= @page_count() { fail Refusal.no_such_page(number) }
+
+  var contents = @pages.read(number, @table.entries[number].newest)
+  if @table.entries[number].is_behind() {
+    for place in @table.entries[number].missing {
+      Record { version, change } = @wal.read(place)
+      if change.page != number or version != contents.version + 1 {
+        fail Damaged.log(place.position)
+      }
+
+      contents.apply(change)
+    }
+
+    @is_stopped = true
+    @write(contents)
+    @is_stopped = false
+  }
+
+  contents
+}
+
+// The copy needs no sync, because the log keeps its changes until a checkpoint has synced it.
+fn Store.write(edit self, contents: Page) {
+  @pages.write(contents, @table.entries[contents.number].spare_slot())
+  @table.note_written(contents.number, contents.version)
+}
+
+// Makes all of the changes, in order, or none. They're durable when this returns. If it fails and
+// the store has stopped, the next restart shows which it was.
+pub fn Store.commit(edit self, changes: [Change]) {
+  if @is_stopped { fail Refusal.stopped }
+  if changes.is_empty() { return }
+
+  var touched = Map<PageNumber, Page>(), records = List<Record>()
+  for change in changes {
+    if not touched.has(change.page) { touched[change.page] = @read(change.page) }
+    edit contents = touched[change.page]
+    contents.apply(change)
+    records.push(Record { version: contents.version, change })
+  }
+
+  @is_stopped = true
+  @wal.append(records)
+  for _, contents in touched { @write(contents) }
+  @is_stopped = false
+}

@@ -1,0 +1,81 @@
+import system { FakeDisk }
+
+with Fs, Disk, FileInfo, FileControl = FakeDisk.new()
+
+// These are small, so that a few commits fill a segment.
+const tiny = Tuning { segment_bytes: 60 }
+
+fn put(number: PageNumber, offset: page.Offset, text: Str) -> Change {
+  Change { page: number, offset, bytes: text.bytes }
+}
+
+fn Store.text(edit self, number: PageNumber) -> Text {
+  body = @read(number).body
+  body[..body.find_or_end(0)].utf8_lossy()
+}
+
+// Leaves pages 0, 1 and 2 behind, holding "aB", "c" and "d". Page 3 is blank.
+fn killed_store() {
+  create("db", 4)
+  var store = open("db", tiny)
+  store.commit([put(0, 0, "ab")])
+  store.commit([put(1, 0, "c"), put(0, 1, "B")])
+  store.commit([put(2, 0, "d")])
+}
+
+test "a restart reads no page, and a request repairs only its own" {
+  killed_store()
+  Disk.restart(each(0..4))
+  reads_before = Disk.read_at.calls.size
+  var store = open("db", tiny)
+  expect Disk.read_at.calls.size == reads_before
+  expect store.backlog() == 3 and store.missing_changes(0) == 2
+
+  expect store.text(3) == "" and store.backlog() == 3
+  expect store.text(0) == "aB" and store.backlog() == 2
+  expect store.text(0) == "aB" and store.missing_changes(0) == 0
+  expect store.missing_changes(1) == 1 and store.missing_changes(2) == 1
+}
+
+test "a commit to a page that's behind builds on the missing changes" {
+  killed_store()
+  var store = open("db", tiny)
+  store.commit([put(0, 2, "x"), put(0, 2, "C")])
+  expect store.text(0) == "aBC"
+
+  _ = take store
+  var again = open("db", tiny)
+  expect again.text(0) == "aBC" and again.text(1) == "c"
+}
+
+test "a commit that names an unknown page changes nothing" {
+  killed_store()
+  var store = open("db", tiny)
+  expect store.commit([put(0, 0, "x"), put(4, 0, "x")]) fails Refusal.no_such_page(4)
+  store.commit([])
+  expect store.text(0) == "aB"
+}
+
+test "after a failed sync, nothing is served until a restart" {
+  killed_store()
+  var store = open("db", tiny)
+  Fs.failing_syncs = 1
+  expect store.commit([put(0, 0, "x")]) fails io.Error { .. }
+  expect store.read(0) fails Refusal.stopped
+  expect store.commit([put(1, 0, "x")]) fails Refusal.stopped
+}
+
+test "a record that's damaged after the scan fails only its own page" {
+  killed_store()
+  var store = open("db", tiny)
+  Fs.files["db/log-00000000000000000"][30] ^= 1
+  expect store.read(0) fails Damaged.log(0)
+  expect store.text(1) == "c" and store.backlog() == 2
+}
+
+test "a store can't be opened twice, or created over another" {
+  killed_store()
+  expect create("db", 1) fails Refusal.folder_not_empty
+  _first = open("db")
+  expect open("db") fails Refusal.in_use
+}
