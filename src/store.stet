@@ -1,16 +1,21 @@
 // A page store that accepts work as soon as it has scanned its log. A page that's behind is
-// repaired when a request first needs it. Dropping a Store is the same as killing its process.
+// repaired when a request first needs it, or else in an idle turn. Dropping a Store is the same as
+// killing its process.
 import io
 import ./checkpoint { Checkpoint }
 import ./damage { Damaged }
 import ./page { Change, Page, PageNumber }
 import ./page_file { PageCopy, PageCount, PageFile }
-import ./page_table { PageTable }
+import ./page_table { Entry, PageTable }
 import ./record { Record }
 import ./wal { Extent, Wal }
 
+type Positive = Size where it > 0
+
 pub data Tuning {
-  segment_bytes: Size = 4 << 20,  // a log file takes no more commits once it's this large
+  segment_bytes: Size = 4 << 20,         // a log file takes no more commits once it's this large
+  checkpoint_bytes: Positive = 4 << 20,  // a checkpoint is due after this much new log
+  checkpoint_repairs: Positive = 256,    // or this many repairs, so that a kill undoes few
 }
 
 pub type Refusal = folder_not_empty | in_use | no_such_page(Int) | stopped
@@ -26,12 +31,17 @@ pub Refusal is Shown {
   }
 }
 
+data Work { log_bytes: Int = 0, repairs: Int = 0 }
+
 // `is_stopped` is set while the files are being changed, and stays set if that fails, since it's
 // then unknown what they hold. Only a restart can find out.
 pub type Store {
+  folder: Path,
+  tuning: Tuning,
   pages: PageFile,
   wal: Wal,
   table: PageTable,
+  since_checkpoint: Work = Work {},
   is_stopped: Bool = false,
   _lock: io.Lock,
 }
@@ -63,7 +73,7 @@ pub fn open(folder: Path, tuning: Tuning = Tuning {}) -> Store {
   pages = page_file.open(folder)
   var table = PageTable(copies)
   scanned = wal.open(folder, salt, log, tuning.segment_bytes, found => table.note(found))
-  Store { pages, wal: scanned, table, _lock: held }
+  Store { folder, tuning, pages, wal: scanned, table, _lock: held }
 }
 
 pub fn Store.page_count(self) -> Size { @table.entries.size }
@@ -84,7 +94,13 @@ pub fn Store.read(edit self, number: PageNumber) -> Page {
   if @is_stopped { fail Refusal.stopped }
   if number >= @page_count() { fail Refusal.no_such_page(number) }
 
-  var contents = @pages.read(number, @table.entries[number].newest)
+  Entry { saved, newest, .. } = @table.entries[number]
+  var contents = @pages.read(number, newest) catch e {
+    // A restart can rebuild an unsaved copy, unless a checkpoint releases its records first.
+    if newest != saved { @is_stopped = true }
+    fail e
+  }
+
   if @table.entries[number].is_behind() {
     for place in @table.entries[number].missing {
       Record { version, change } = @wal.read(place)
@@ -98,6 +114,7 @@ pub fn Store.read(edit self, number: PageNumber) -> Page {
     @is_stopped = true
     @write(contents)
     @is_stopped = false
+    @since_checkpoint.repairs += 1
   }
 
   contents
@@ -124,7 +141,59 @@ pub fn Store.commit(edit self, changes: [Change]) {
   }
 
   @is_stopped = true
+  start = @wal.end
   @wal.append(records)
+  @since_checkpoint.log_bytes += @wal.end - start
   for _, contents in touched { @write(contents) }
   @is_stopped = false
+}
+
+pub type Turn = repaired(PageNumber) | checkpointed | nothing_to_do
+
+// Does one piece of background work. Call it whenever no request is waiting. If it fails because a
+// page is damaged, that page stays behind and keeps its records, and the next turn goes on.
+pub fn Store.idle_turn(edit self) -> Turn {
+  if @is_stopped { fail Refusal.stopped }
+
+  Work { log_bytes, repairs } = @since_checkpoint
+  if log_bytes < @tuning.checkpoint_bytes and repairs < @tuning.checkpoint_repairs {
+    if @table.next_to_repair() is some(number) {
+      _ = @read(number)
+      return :repaired(number)
+    }
+
+    if repairs == 0 { return :nothing_to_do }
+  }
+
+  @checkpoint()
+  :checkpointed
+}
+
+// Makes the copies that have been written safe, and then releases the log that no page needs.
+pub fn Store.checkpoint(edit self) {
+  if @is_stopped { fail Refusal.stopped }
+
+  log = Extent { start: @table.oldest_missing(@wal.end), end: @wal.end }
+  @is_stopped = true
+  @pages.sync()
+  checkpoint.save(@folder, Checkpoint { salt: @wal.salt, log, copies: @table.newest_copies() })
+  @table.note_saved()
+  @wal.release_before(log.start)
+  @is_stopped = false
+  @since_checkpoint = Work {}
+}
+
+// Repairs every page that's still behind, as an ordinary store does before it opens.
+pub fn Store.finish_recovery(edit self) {
+  for number in 0..@page_count() {
+    if @table.entries[number].is_behind() { _ = @read(number) }
+  }
+
+  @checkpoint()
+}
+
+// Saves the work that has been done. Pages that are behind stay so, for the next run to repair.
+pub fn Store.close(take self) {
+  @wal.close_segment()
+  @checkpoint()
 }

@@ -3,7 +3,7 @@ import system { FakeDisk }
 with Fs, Disk, FileInfo, FileControl = FakeDisk.new()
 
 // These are small, so that a few commits fill a segment.
-const tiny = Tuning { segment_bytes: 60 }
+const tiny = Tuning { segment_bytes: 60, checkpoint_bytes: 200, checkpoint_repairs: 2 }
 
 fn put(number: PageNumber, offset: page.Offset, text: Str) -> Change {
   Change { page: number, offset, bytes: text.bytes }
@@ -78,4 +78,78 @@ test "a store can't be opened twice, or created over another" {
   expect create("db", 1) fails Refusal.folder_not_empty
   _first = open("db")
   expect open("db") fails Refusal.in_use
+}
+
+fn Store.turns(edit self, count: Size) -> List<Turn> { List.filled_by(count, _ => @idle_turn()) }
+
+test "idle turns repair the oldest page first, and save their work" {
+  killed_store()
+  var store = open("db", tiny)
+  expect store.turns(6)
+    == [:repaired(0), :repaired(1), :checkpointed, :repaired(2), :checkpointed, :nothing_to_do]
+
+  _ = take store
+  Disk.restart(0)
+  var again = open("db", tiny)
+  expect again.backlog() == 0 and again.text(0) == "aB"
+}
+
+test "enough new log makes a checkpoint due" {
+  create("db", 1)
+  var store = open("db", tiny)
+  for _ in 0..6 { store.commit([put(0, 0, "a")]) }
+  expect store.idle_turn() == :nothing_to_do
+  store.commit([put(0, 0, "a")])
+  expect store.turns(2) == [:checkpointed, :nothing_to_do] and store.log_bytes() == 30
+}
+
+test "one page that's behind keeps its records, through checkpoints and a second kill" {
+  killed_store()
+  var store = open("db", tiny)
+  for _ in 0..10 {
+    store.commit([put(0, 2, "x"), put(2, 1, "y")])
+    store.checkpoint()
+  }
+
+  expect store.log_bytes() == 721
+  _ = take store
+  Disk.restart(each(0..4))
+  var again = open("db", tiny)
+  expect again.backlog() == 1 and again.text(1) == "c"
+  expect again.log_bytes() == 721  // The repair isn't safe yet.
+  again.close()
+  expect io.list_names("db") == ["checkpoint", "pages"]
+}
+
+test "a damaged page is refused and keeps its records, while the rest are repaired" {
+  create("db", 2)
+  var store = open("db", tiny)
+  store.commit([put(0, 0, "a")])
+  store.checkpoint()
+  store.commit([put(0, 1, "b"), put(1, 0, "c")])
+  _ = take store
+
+  Fs.files["db/pages"][page.stored_size + 20] ^= 1
+  var again = open("db", tiny)
+  expect again.idle_turn() fails Damaged.page(0)
+  expect again.turns(3) == [:repaired(1), :checkpointed, :nothing_to_do]
+  expect again.read(0) fails Damaged.page(0)
+  expect again.finish_recovery() fails Damaged.page(0)
+  again.close()
+
+  Fs.files["db/pages"][page.stored_size + 20] ^= 1
+  var mended = open("db", tiny)
+  expect mended.text(0) == "ab"
+}
+
+test "an unsaved copy that's found damaged stops the store, so a restart can rebuild it" {
+  create("db", 1)
+  var store = open("db", tiny)
+  store.commit([put(0, 0, "a")])
+  Fs.files["db/pages"][page.stored_size + 20] ^= 1
+  expect store.read(0) fails Damaged.page(0)
+  expect store.close() fails Refusal.stopped
+
+  var again = open("db", tiny)
+  expect again.text(0) == "a"
 }

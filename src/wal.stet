@@ -13,7 +13,7 @@ pub data Extent { start: Size = 0, end: Size = 0 }
 // nothing is ever added to one.
 pub type Wal {
   folder: Path,
-  salt: u32,
+  pub readonly salt: u32,
   segment_bytes: Size,
   starts: List<Size>,
   pub readonly end: Size,
