@@ -1,0 +1,153 @@
+// Runs the store beside a plain list of pages, through kills, power cuts and disk failures.
+import io
+import system { FakeDisk }
+import ./full_recovery
+import ./page { Change }
+import ./store { Store, Tuning }
+
+with Fs, Disk, FileInfo, FileControl = FakeDisk.new()
+
+const tuning = Tuning { segment_bytes: 1500, checkpoint_bytes: 2000, checkpoint_repairs: 2 }
+
+type Number = Int where 0 <= it < 3
+
+// These overlap, and the larger ones cross the disk's sectors and blocks, so that they can be torn.
+table Span | offset: Int | size: Int {
+  first    | 0           | 1
+  last     | 4079        | 1
+  middle   | 400         | 700
+  whole    | 0           | 4080
+  empty    | 4080        | 0
+}
+
+type Edits = List<(Number, Span)> where it.size <= 3
+type Step = commit(Edits) | read(Number) | idle | checkpoint
+
+// `in_doubt` is what the pages hold if the commit that was under way took effect.
+data Model { pages: List<List<u8>>, in_doubt: List<List<u8>>? = none, edits: Int = 0 }
+
+fn new_store() -> Model {
+  store.create("db", 3)
+  Disk.garbles_torn_writes = true
+  Model { pages: List.filled(3, List.filled(4080, u8(0))) }
+}
+
+fn Model.take_step(edit self, edit db: Store, step: Step) {
+  match step {
+    :commit(edits) => {
+      var after = copy @pages, changes = List<Change>()
+      for (number, span) in edits {
+        @edits += 1
+        bytes = List.filled(span.size, u8(1 + @edits % 255))
+        after[number][span.offset..span.offset + span.size].copy_from(bytes)
+        changes.push(Change { page: number, offset: span.offset, bytes })
+      }
+
+      @in_doubt = after
+      db.commit(changes)
+      (@pages, @in_doubt) = (after, none)
+    }
+    :read(number) => {
+      seen = db.read(number)
+      expect seen.body[..] == @pages[number]
+    }
+    :idle => _ = db.idle_turn()
+    :checkpoint => db.checkpoint()
+  }
+}
+
+// Whatever a restart finds has to stay, so this settles a commit that was in doubt.
+fn Model.restart(edit self) -> Store {
+  recovered = full_recovery.contents("db")
+  expect recovered == @pages or recovered == @in_doubt
+  db = store.open("db", tuning)
+  (@pages, @in_doubt) = (recovered, none)
+  db
+}
+
+// How a run ends. A failed write or sync leaves the machine up, with its cache.
+type Fault = kill | power_cut | failed_change | failed_sync
+
+// Opens the store, and takes the steps until the fault comes, after `delay` changes to the disk.
+// Returns false if the steps ran out first, and the fault came after them.
+fn Model.run(edit self, steps: [Step], fault: Fault, delay: Int, seed: Int) -> Bool {
+  match fault {
+    :power_cut => Disk.power_loss_after = delay
+    :kill => Disk.failing_changes = [delay] + List.filled(20, 0)  // No cleanup gets through.
+    :failed_change => Disk.failing_changes = [delay]
+    :failed_sync => Disk.syncs_before_failure = delay
+  }
+
+  var was_cut_short = false
+  {
+    var db = @restart()
+    for step in steps { @take_step(edit db, step) }
+  } catch io.Error(_) {
+    was_cut_short = true
+  }
+
+  Disk.failing_changes = []
+  Disk.syncs_before_failure = none
+  if fault is :power_cut { Disk.restart(seed) }
+  was_cut_short
+}
+
+// Repairs on demand and in idle turns have to give what a full recovery does, and free all the log.
+fn Model.finish(edit self) {
+  var db = @restart()
+  @take_step(edit db, :read(1))
+  while db.idle_turn() is not :nothing_to_do {}
+  expect db.backlog() == 0
+  for number in 0..3 { @take_step(edit db, :read(number)) }
+  db.close()
+  expect not io.list_names("db").any(name => name.starts_with("log-"))
+
+  Disk.restart(0)
+  expect full_recovery.contents("db") == @pages
+}
+
+type Steps = List<Step> where it.size <= 10
+type Delay = Int where 0 <= it <= 40
+data Run { steps: Steps, fault: Fault, delay: Delay, seed: u8 }
+type Runs = List<Run> where it.size <= 6
+
+test "any work and any faults leave what a plain list and a full recovery hold" (runs: Runs) {
+  var model = new_store()
+  for run in runs { _ = model.run(run.steps, run.fault, run.delay, run.seed) }
+  model.finish()
+}
+
+const morning: List<Step> = [
+  :commit([(0, :middle), (1, :first)]),
+  :checkpoint,
+  :commit([(2, :middle), (0, :first)]),
+  :commit([(1, :last)]),
+  :commit([(0, :middle)]),
+  :commit([(1, :whole), (2, :last)]),
+]
+
+const recovery: List<Step> = [:read(0), :idle, :idle, :commit([(1, :middle), (0, :last)]), :idle]
+
+test "a fault at each write, and then a second at each write of the recovery" {
+  set_time_limit(120s)
+  first = each(Fault.all)
+  second = each(Fault.all)
+  for first_delay in 0..100 {
+    var was_first_met = false
+    for second_delay in 0..100 {
+      io.remove_tree("db")
+      var model = new_store()
+      was_first_met = model.run(morning, first, first_delay, second_delay)
+      was_second_met = model.run(recovery, second, second_delay, first_delay)
+
+      // Whatever the two faults left unsynced is put at risk too.
+      Disk.restart(first_delay + second_delay)
+      model.finish()
+      if not was_second_met { break }
+      expect second_delay < 99
+    }
+
+    if not was_first_met { break }
+    expect first_delay < 99
+  }
+}
