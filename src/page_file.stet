@@ -14,7 +14,11 @@ pub fn Slot.other(self) -> Slot {
 // Which version of a page the file holds, and where. Version 0 is blank, and is never written.
 pub data PageCopy { version: Size = 0, slot: Slot = :first }
 
-pub type PageFile { file: io.File }
+// A sync waits for all that's unsynced, even what a killed run left. Without this limit, the first
+// checkpoint after a restart could hold up requests while most of the file was written out.
+const max_unsynced_writes = 1024
+
+pub type PageFile { file: io.File, unsynced_writes: Size = 0 }
 
 // Writes every slot now, since on some file systems a failed sync ruins a new block for good.
 pub fn create(folder: Path, page_count: PageCount) {
@@ -37,9 +41,14 @@ pub fn PageFile.read(self, number: PageNumber, wanted: PageCopy) -> Page {
   page.decode(stored[..size], number, wanted.version) else fail Damaged.page(number)
 }
 
-// The copy isn't durable until `sync`.
-pub fn PageFile.write(self, contents: Page, slot: Slot) {
+// The copy may not be durable until `sync`.
+pub fn PageFile.write(edit self, contents: Page, slot: Slot) {
+  if @unsynced_writes >= max_unsynced_writes { @sync() }
   @file.write_at(position_of(contents.number, slot), contents.encode())
+  @unsynced_writes += 1
 }
 
-pub fn PageFile.sync(self) { @file.sync() }
+pub fn PageFile.sync(edit self) {
+  @file.sync()
+  @unsynced_writes = 0
+}

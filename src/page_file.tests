@@ -8,7 +8,7 @@ fn filled(number: PageNumber, version: Size) -> Page {
 
 test "every slot keeps its own copy" {
   create(".", 2)
-  pages = open(".")
+  var pages = open(".")
   for number in 0..2 {
     for slot in Slot.all { pages.write(filled(number, 1 + Int(slot)), slot) }
   }
@@ -22,11 +22,22 @@ test "every slot keeps its own copy" {
 
 test "a stale, unwritten or cut off copy is damage" {
   create(".", 2)
-  pages = open(".")
+  var pages = open(".")
   pages.write(filled(1, 1), :second)
   expect pages.read(1, PageCopy { version: 2, slot: :second }) fails Damaged.page(1)
   expect pages.read(1, PageCopy { version: 1, slot: :first }) fails Damaged.page(1)
 
   io.open_to_write("pages").resize(4 * stored_size - 1)
   expect pages.read(1, PageCopy { version: 1, slot: :second }) fails Damaged.page(1)
+}
+
+test "unsynced writes don't pile up" {
+  create(".", 2)
+  var pages = open(".")
+  pages.write(filled(0, 1), :second)
+  for _ in 0..max_unsynced_writes { pages.write(filled(1, 1), :second) }
+  Disk.restart(0)
+
+  after = open(".")
+  expect after.read(0, PageCopy { version: 1, slot: :second }) == filled(0, 1)
 }
