@@ -1,5 +1,7 @@
 // These tests run the real main on a simulated machine.
-import server/scenarios { CommandResult, run_command }
+import server/scenarios {
+  CommandResult, check_all_or_nothing, check_concurrent, read_file_bytes, run_command, write_file,
+}
 
 fn with_tool(scene: fn()) { scenarios.run(main, autostart: false, scene) }
 
@@ -87,5 +89,66 @@ test "a replay refuses bad numbers, and a folder that's in use" with scenarios {
     expect run_command("replay db {small}").exit_code == 0
     expect run_command("replay db {small}")
       == CommandResult { exit_code: 1, stderr: "pagestore: a new store needs an empty folder\n" }
+  })
+}
+
+fn with_killed_store(scene: fn()) {
+  with_tool(() => {
+    expect run_command("replay db {small} --idle-turns 0 --leave-killed").exit_code == 0
+    scene()
+  })
+}
+
+test "a killed store is repaired a page at a time, or all at once" with scenarios {
+  with_killed_store(() => {
+    expect run_command("status db").stdout == "5 of 6 pages behind, and 1,020 bytes of log kept\n"
+    rows = run_command("show db 5").stdout
+    expect rows.lines().size == 34 and rows.lines()[4]["seat 04 ".size + 42] == 'C'
+    expect run_command("status db").stdout.starts_with("4 of 6 pages behind")
+
+    expect run_command("recover db")
+      == CommandResult { stdout: "Repaired 4 pages.\nFingerprint: 72c495ff\n" }
+    expect run_command("status db").stdout == "0 of 6 pages behind, and 0 bytes of log kept\n"
+    expect run_command("show db 5").stdout == rows
+  })
+}
+
+test "an unknown room or store is an error" with scenarios {
+  with_killed_store(() => {
+    expect run_command("show db 6")
+      == CommandResult { exit_code: 1, stderr: "pagestore: there's no page 6\n" }
+    expect run_command("status nowhere").exit_code == 1
+  })
+}
+
+test "recovery names a damaged page, and repairs the others" with scenarios {
+  with_tool(() => {
+    // Room 0 is saved by the recovery after the kill, and then changes again.
+    _ = run_command("replay db {small} --kills 1 --full --leave-killed")
+    var pages = read_file_bytes("db/pages") else panic("there's no page file")
+    pages[5000] ^= 1
+    write_file("db/pages", pages)
+
+    expect run_command("recover db") == CommandResult {
+      exit_code: 1,
+      stdout: "Repaired 1 page.\n",
+      stderr: "pagestore: page 0 is damaged\n"
+        + "pagestore: the recovery is incomplete, with a backlog of 1\n",
+    }
+
+    expect run_command("status db").stdout.starts_with("1 of 6 pages behind")
+    expect run_command("show db 0").exit_code == 1 and run_command("show db 5").exit_code == 0
+  })
+}
+
+test "whatever fails during a recovery, the answers stay the same" with scenarios {
+  with_killed_store(() => check_all_or_nothing("recover db", reads: ["show db 0", "show db 5"]))
+}
+
+test "two commands at once take turns, or one is refused" with scenarios {
+  first = each("recover db", "show db 0")
+  second = each("recover db", "show db 5")
+  with_killed_store(() => {
+    check_concurrent(first, second, reads: ["show db 0", "status db"], busy: ["another process"])
   })
 }

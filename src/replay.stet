@@ -1,7 +1,7 @@
 // Replays traffic against a new store, kills it along the way, and prints what each request met.
 import cli
-import crc
 import io
+import ./commands
 import ./page { Change, Page, PageNumber }
 import ./page_file { PageCount }
 import ./store { Store }
@@ -18,6 +18,7 @@ pub data Plan {
   idle_turns: Size = 32,    // the most idle turns to take between two requests
   seed: Int = 1,            // chooses the traffic
   full: Bool,               // finish each recovery before opening, to compare
+  leave_killed: Bool,       // end with one more kill, and leave the backlog for other commands
 }
 
 pub Plan is cli.Cli
@@ -58,6 +59,7 @@ pub fn run(folder: Path, plan: Plan) {
 
   replay.serve_until(edit db, plan.requests)
   replay.print_waits()
+  if plan.leave_killed { return }
 
   left = db.backlog()
   while db.idle_turn() is not :nothing_to_do {}
@@ -149,15 +151,10 @@ fn Replay.check(self, sheet: Page) {
 
 // Opens the store once more, so that it checks what's in the files.
 fn Replay.check_every_sheet(self, folder: Path) {
-  var db = store.open(folder), fingerprint: u32 = 0
-  for room in 0..@plan.rooms {
-    sheet = db.read(room)
-    @check(sheet)
-    fingerprint = crc.crc32c(fingerprint, sheet.body)
-  }
-
+  var db = store.open(folder)
+  for room in 0..@plan.rooms { @check(db.read(room)) }
   print("Every room holds just the answers that were acknowledged.")
-  print("Fingerprint: {fingerprint.hex(8)}")
+  print("Fingerprint: {commands.fingerprint(edit db)}")
 }
 
 fn Replay.print_waits(self) {

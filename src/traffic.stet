@@ -34,6 +34,23 @@ pub fn Request.describe(self) -> Text {
   }
 }
 
+// Has a line for each seat, with a dot for each question that it hasn't answered.
+pub fn draw_sheet(sheet: [u8; page.body_size]) -> Text {
+  var drawn = ""
+  for seat in 0..seats {
+    drawn.add("seat {seat.zero_pad(2)} ")
+    for letter in sheet[seat * questions..][..questions] {
+      drawn.push_char(
+        if letter == 0 { '.' } else if letter.is_letter() { Char(letter) } else { '?' }
+      )
+    }
+
+    drawn.add("\n")
+  }
+
+  drawn
+}
+
 pub type Traffic { rng: random.Rng, rooms: PageCount }
 
 pub fn Traffic.new(seed: Int, rooms: PageCount) -> Traffic {

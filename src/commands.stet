@@ -1,0 +1,55 @@
+// The commands that work on a store that's already there.
+import crc
+import io
+import ./damage { Damaged }
+import ./page { PageNumber }
+import ./store { Store }
+import ./traffic
+
+pub fn status(folder: Path) {
+  db = store.open(folder)
+  behind = "{db.backlog().with_commas()} of {db.page_count().with_noun("page", "pages")} behind"
+  Console.print("{behind}, and {db.log_bytes().with_commas()} bytes of log kept")
+}
+
+pub fn show(folder: Path, room: PageNumber) {
+  var db = store.open(folder)
+  was_behind = db.missing_changes(room) > 0
+  io.write_stdout(traffic.draw_sheet(db.read(room).body))
+  if was_behind { db.close() }
+}
+
+pub data Unrepaired { pages: Size }
+
+pub Unrepaired is Shown {
+  fn text(self) -> LogLine { "the recovery is incomplete, with a backlog of {@pages}" }
+}
+
+// Works in idle turns, so a kill loses little of its work, and one damaged page doesn't stop it.
+pub fn recover(folder: Path) {
+  var db = store.open(folder)
+  backlog = db.backlog()
+  loop {
+    turn = db.idle_turn() catch Damaged(damage) {
+      io.print_error("pagestore: {damage}")
+      continue
+    }
+
+    if turn is :nothing_to_do { break }
+  }
+
+  left = db.backlog()
+  db.close()
+  Console.print("Repaired {(backlog - left).with_noun("page", "pages")}.")
+  if left > 0 { fail Unrepaired { pages: left } }
+
+  var reopened = store.open(folder)
+  Console.print("Fingerprint: {fingerprint(edit reopened)}")
+}
+
+// A checksum of every page's contents, for telling whether two stores hold the same answers.
+pub fn fingerprint(edit db: Store) -> Text {
+  var sum: u32 = 0
+  for number in 0..db.page_count() { sum = crc.crc32c(sum, db.read(number).body) }
+  sum.hex(8)
+}
