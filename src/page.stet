@@ -22,6 +22,11 @@ pub fn Page.blank(number: PageNumber) -> Page {
 
 pub fn Page.apply(edit self, change: Change) {
   require change.page == @number
+  claim @number == old @number and @version == old @version + 1
+  claim every at in 0..body_size {
+    is_covered = change.offset <= at < change.offset + change.bytes.size
+    @body[at] == if is_covered { change.bytes[at - change.offset] } else { (old @body)[at] }
+  }
 
   @body[change.offset..change.offset + change.bytes.size].copy_from(change.bytes)
   @version += 1

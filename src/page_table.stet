@@ -9,6 +9,9 @@ import ./record { Place, Summary }
 // is that one, or a later one in the other slot. `missing` has the changes after it, oldest first.
 pub data Entry { saved: PageCopy, newest: PageCopy, missing: List<Place> = [] }
 
+// The version that the page has with every committed change in it.
+pub spec fn Entry.committed(self) -> Int { @newest.version + @missing.size }
+
 pub fn Entry.is_behind(self) -> Bool { not @missing.is_empty() }
 pub fn Entry.spare_slot(self) -> Slot { @saved.slot.other() }
 
@@ -19,6 +22,7 @@ pub type PageTable {
   pub readonly backlog: Size = 0,
   queue: Deque<PageNumber> = Deque(),
 }
+  claim @backlog == @entries.count(entry => entry.missing.size > 0)
 
 pub fn PageTable.new(copies: [PageCopy]) -> PageTable {
   PageTable { entries: copies.map(saved => Entry { saved, newest: saved }) }
@@ -26,6 +30,16 @@ pub fn PageTable.new(copies: [PageCopy]) -> PageTable {
 
 // Takes the next record of a restart's scan. A gap in a page's versions means that one was lost.
 pub fn PageTable.note(edit self, found: Summary) {
+  claim @entries.size == old @entries.size
+  claim if succeeds {
+    found.page < @entries.size and @entries[found.page].committed() >= found.version
+  }
+
+  claim every number in 0..@entries.size {
+    (old @entries)[number].missing.is_prefix_of(@entries[number].missing)
+      and @entries[number].newest == (old @entries)[number].newest
+  }
+
   if found.page >= @entries.size { fail Damaged.log(found.place.position) }
   edit entry = @entries[found.page]
   if found.version <= entry.newest.version { return }
@@ -43,6 +57,14 @@ pub fn PageTable.note(edit self, found: Summary) {
 
 // Records that this version of the page, which lacks nothing, is now in its spare slot.
 pub fn PageTable.note_written(edit self, number: PageNumber, version: Size) {
+  require number < @entries.size
+  claim @entries.size == old @entries.size
+  claim @entries[number].newest.version == version and @entries[number].missing.size == 0
+  claim @entries[number].saved == (old @entries)[number].saved
+  claim every other in 0..@entries.size {
+    other == number or @entries[other] == (old @entries)[other]
+  }
+
   edit entry = @entries[number]
   if entry.is_behind() { @backlog -= 1 }
   entry.newest = PageCopy { version, slot: entry.spare_slot() }

@@ -46,6 +46,13 @@ pub type Store {
   _lock: io.Lock,
 }
 
+// No page gains or loses a committed change.
+spec fn keeps_commits(before: PageTable, after: PageTable) -> Bool {
+  after.entries.size == before.entries.size and every number in 0..before.entries.size {
+    after.entries[number].committed() == before.entries[number].committed()
+  }
+}
+
 fn lock(folder: Path) -> io.Lock {
   io.lock("{folder}/", wait: 0s) catch io.Error { reason: :busy, .. } { fail Refusal.in_use }
 }
@@ -91,6 +98,20 @@ pub fn Store.log_bytes(self) -> Int { @wal.kept_bytes() }
 
 // Returns the page with every committed change in it, and repairs it first if it's behind.
 pub fn Store.read(edit self, number: PageNumber) -> Page {
+  claim if succeeds {
+    number < @table.entries.size
+      and result.number == number
+      and result.version == (old @table.entries)[number].committed()
+      and not @table.entries[number].is_behind()
+  }
+
+  claim keeps_commits(old @table, @table)
+
+  // It repairs no other page.
+  claim every other in 0..@table.entries.size {
+    other == number or @table.entries[other] == (old @table.entries)[other]
+  }
+
   if @is_stopped { fail Refusal.stopped }
   if number >= @page_count() { fail Refusal.no_such_page(number) }
 
@@ -129,23 +150,74 @@ fn Store.write(edit self, contents: Page) {
 // Makes all of the changes, in order, or none. They're durable when this returns. If it fails and
 // the store has stopped, the next restart shows which it was.
 pub fn Store.commit(edit self, changes: [Change]) {
+  claim @table.entries.size == old @table.entries.size
+  claim if succeeds {
+    every number in 0..@table.entries.size {
+      @table.entries[number].committed()
+        == (old @table.entries)[number].committed() + changes.count(change => change.page == number)
+    }
+  }
+
   if @is_stopped { fail Refusal.stopped }
   if changes.is_empty() { return }
 
+  (touched, records) = @prepare(changes)
+  @is_stopped = true
+  start = @wal.end
+  @wal.append(records)
+  @since_checkpoint.log_bytes += @wal.end - start
+
+  spec before = @table
+  for _, contents in touched {
+    invariant @table.entries.size == before.entries.size
+    invariant every other in 0..before.entries.size {
+      @table.entries[other].committed()
+        == if touched.has(other) and not _rest.has(other) {
+          touched[other].version
+        } else {
+          before.entries[other].committed()
+        }
+    }
+
+    @write(contents)
+  }
+
+  @is_stopped = false
+}
+
+// Repairs the pages that a commit needs, and returns them as it will leave them, with its records.
+fn Store.prepare(edit self, changes: [Change]) -> (Map<PageNumber, Page>, List<Record>) {
+  claim keeps_commits(old @table, @table)
+  claim if succeeds { are_changed(result.0, old @table, changes) }
+  claim if succeeds { result.1.map(each => each.change) == changes }
+
   var touched = Map<PageNumber, Page>(), records = List<Record>()
-  for change in changes {
+  for done, change in changes {
+    invariant keeps_commits(old @table, @table)
+      and are_changed(touched, old @table, changes[..done])
+    invariant records.map(each => each.change) == changes[..done]
+
     if not touched.has(change.page) { touched[change.page] = @read(change.page) }
     edit contents = touched[change.page]
     contents.apply(change)
     records.push(Record { version: contents.version, change })
   }
 
-  @is_stopped = true
-  start = @wal.end
-  @wal.append(records)
-  @since_checkpoint.log_bytes += @wal.end - start
-  for _, contents in touched { @write(contents) }
-  @is_stopped = false
+  (touched, records)
+}
+
+// `touched` has just the pages that the changes name, each with a new version for each change.
+spec fn are_changed(touched: Map<PageNumber, Page>, before: PageTable, changes: [Change]) -> Bool {
+  every number: PageNumber {
+    count = changes.count(change => change.page == number)
+    if touched.get(number) is some(contents) {
+      number < before.entries.size
+        and contents.number == number
+        and contents.version == before.entries[number].committed() + count
+    } else {
+      count == 0
+    }
+  }
 }
 
 pub type Turn = repaired(PageNumber) | checkpointed | nothing_to_do
@@ -153,6 +225,8 @@ pub type Turn = repaired(PageNumber) | checkpointed | nothing_to_do
 // Does one piece of background work. Call it whenever no request is waiting. If it fails because a
 // page is damaged, that page stays behind and keeps its records, and the next turn goes on.
 pub fn Store.idle_turn(edit self) -> Turn {
+  claim keeps_commits(old @table, @table)
+
   if @is_stopped { fail Refusal.stopped }
 
   Work { log_bytes, repairs } = @since_checkpoint
@@ -171,6 +245,8 @@ pub fn Store.idle_turn(edit self) -> Turn {
 
 // Makes the copies that have been written safe, and then releases the log that no page needs.
 pub fn Store.checkpoint(edit self) {
+  claim keeps_commits(old @table, @table)
+
   if @is_stopped { fail Refusal.stopped }
 
   log = Extent { start: @table.oldest_missing(@wal.end), end: @wal.end }
@@ -185,7 +261,13 @@ pub fn Store.checkpoint(edit self) {
 
 // Repairs every page that's still behind, as an ordinary store does before it opens.
 pub fn Store.finish_recovery(edit self) {
+  claim keeps_commits(old @table, @table)
+  claim if succeeds { @table.backlog == 0 }
+
   for number in 0..@page_count() {
+    invariant keeps_commits(old @table, @table)
+    invariant every done in 0..number { not @table.entries[done].is_behind() }
+
     if @table.entries[number].is_behind() { _ = @read(number) }
   }
 
