@@ -13,6 +13,8 @@ Checkpoint is Bytes { is_saved = true }
 
 // Replaces the old checkpoint all at once, and durably.
 pub fn save(folder: Path, checkpoint: Checkpoint) {
+  claim if succeeds { io.save(durable: true) returned _ }
+
   var stored = bytes.encode(checkpoint)
   stored.put_le32(crc.crc32c(0, stored))
   io.save("{folder}/checkpoint", stored)

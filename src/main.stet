@@ -1,8 +1,18 @@
 import cli
 import io
+import ./checkpoint
 import ./commands
 import ./page { PageNumber }
+import ./page_file
 import ./replay
+import ./store
+import ./wal
+
+// The store's claims about these calls cover every one that the program makes.
+claim never uses io.remove except [wal.Wal.release_before]
+claim never uses wal.Wal.release_before except [store.Store.checkpoint]
+claim never uses checkpoint.save except [store.Store.checkpoint, store.create]
+claim never uses page_file.PageFile.write except [store.Store.write]
 
 // Drives a page store that opens before its recovery ends.
 type Command =

@@ -49,6 +49,8 @@ pub fn PageFile.write(edit self, contents: Page, slot: Slot) {
 }
 
 pub fn PageFile.sync(edit self) {
+  claim if succeeds { io.File.sync returned _ }
+
   @file.sync()
   @unsynced_writes = 0
 }

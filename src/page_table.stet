@@ -23,6 +23,9 @@ pub type PageTable {
   queue: Deque<PageNumber> = Deque(),
 }
   claim @backlog == @entries.count(entry => entry.missing.size > 0)
+  claim every entry in @entries {
+    every place in entry.missing { entry.missing[0].position <= place.position }
+  }
 
 pub fn PageTable.new(copies: [PageCopy]) -> PageTable {
   PageTable { entries: copies.map(saved => Entry { saved, newest: saved }) }
@@ -47,7 +50,9 @@ pub fn PageTable.note(edit self, found: Summary) {
     fail Damaged.log(found.place.position)
   }
 
-  if not entry.is_behind() {
+  if entry.missing.first() is some(oldest) {
+    if found.place.position < oldest.position { panic("the log was scanned out of order") }
+  } else {
     @backlog += 1
     @queue.push_back(found.page)
   }
@@ -81,8 +86,16 @@ pub fn PageTable.next_to_repair(edit self) -> PageNumber? {
   none
 }
 
+pub spec fn PageTable.needs_nothing_before(self, position: Int) -> Bool {
+  every entry in @entries {
+    every place in entry.missing { position <= place.position }
+  }
+}
+
 // Returns the position of the oldest change that a page lacks, or `log_end` if there's none.
 pub fn PageTable.oldest_missing(self, log_end: Size) -> Size {
+  claim result <= log_end and @needs_nothing_before(result)
+
   var oldest = log_end
   for entry in @entries {
     if entry.missing.first() is some(place) { oldest = min(oldest, place.position) }

@@ -70,6 +70,8 @@ pub fn create(folder: Path, page_count: PageCount) {
 
 // Reads the checkpoint and scans the log, but reads no page.
 pub fn open(folder: Path, tuning: Tuning = Tuning {}) -> Store {
+  claim PageFile.read never called and PageFile.write never called
+
   held = lock(folder)
   Checkpoint { salt, log, copies } = checkpoint.load(folder)
 
@@ -143,6 +145,11 @@ pub fn Store.read(edit self, number: PageNumber) -> Page {
 
 // The copy needs no sync, because the log keeps its changes until a checkpoint has synced it.
 fn Store.write(edit self, contents: Page) {
+  // The copy that a restart would trust is never written over.
+  claim before PageFile.write(_, written, slot) {
+    slot != (old @table.entries)[written.number].saved.slot
+  }
+
   @pages.write(contents, @table.entries[contents.number].spare_slot())
   @table.note_written(contents.number, contents.version)
 }
@@ -150,6 +157,10 @@ fn Store.write(edit self, contents: Page) {
 // Makes all of the changes, in order, or none. They're durable when this returns. If it fails and
 // the store has stopped, the next restart shows which it was.
 pub fn Store.commit(edit self, changes: [Change]) {
+  claim if succeeds and changes.size > 0 {
+    any Wal.append(_, logged) returned _ { logged.map(each => each.change) == changes }
+  }
+
   claim @table.entries.size == old @table.entries.size
   claim if succeeds {
     every number in 0..@table.entries.size {
@@ -246,6 +257,17 @@ pub fn Store.idle_turn(edit self) -> Turn {
 // Makes the copies that have been written safe, and then releases the log that no page needs.
 pub fn Store.checkpoint(edit self) {
   claim keeps_commits(old @table, @table)
+
+  // A checkpoint names only copies that have been synced, and skips no change that they lack.
+  claim before checkpoint.save(_, saving) {
+    PageFile.sync returned _
+      and saving.copies == (old @table.entries).map(entry => entry.newest)
+      and (old @table).needs_nothing_before(saving.log.start)
+  }
+
+  claim before Wal.release_before(_, position) {
+    any checkpoint.save(_, saved) returned _ { saved.log.start == position }
+  }
 
   if @is_stopped { fail Refusal.stopped }
 

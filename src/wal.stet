@@ -82,6 +82,13 @@ fn Wal.start_segment(edit self, start: Size, commit: [u8]) {
 // Adds one commit, which is durable when this returns. After a failure, open the log again.
 pub fn Wal.append(edit self, records: [Record]) {
   require not records.is_empty()
+  claim if succeeds {
+    io.File.write_at returned _ or io.save(durable: true) returned _
+  }
+
+  claim if succeeds {
+    after io.File.write_at returned _ { io.File.sync returned _ }
+  }
 
   commit = record.encode_commit(records, @salt, @end)
   if @tail is some(file) and @starts.last() is some(start) and @end - start < @segment_bytes {
@@ -107,8 +114,15 @@ pub fn Wal.read(edit self, place: Place) -> Record {
   record.decode(stored, @salt, place.position) else fail Damaged.log(place.position)
 }
 
+spec fn Wal.keeps(self, position: Int) -> Bool { @starts.size > 0 and @starts[0] <= position }
+
 // Removes the segments that hold nothing from `position` on, except one that's being added to.
 pub fn Wal.release_before(edit self, position: Size) {
+  claim @end == old @end
+  claim every at in position..@end {
+    if (old self).keeps(at) { @keeps(at) }
+  }
+
   while @starts.first() is some(start) {
     if (@starts.get(1) else @end) > position or (@starts.size == 1 and @tail is not none) { break }
     _ = @readers.swap_remove(start)
