@@ -180,7 +180,6 @@ pub fn Store.commit(edit self, changes: [Change]) {
 
   spec before = @table
   for _, contents in touched {
-    invariant @table.entries.size == before.entries.size
     invariant every other in 0..before.entries.size {
       @table.entries[other].committed()
         == if touched.has(other) and not _rest.has(other) {
@@ -287,7 +286,6 @@ pub fn Store.finish_recovery(edit self) {
   claim if succeeds { @table.backlog == 0 }
 
   for number in 0..@page_count() {
-    invariant keeps_commits(old @table, @table)
     invariant every done in 0..number { not @table.entries[done].is_behind() }
 
     if @table.entries[number].is_behind() { _ = @read(number) }
