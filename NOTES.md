@@ -14,3 +14,23 @@
 4. A commit that was acknowledged survives any kill or power cut, and no commit survives in part.
 5. Nobody waits for other pages to be repaired: a restart reads no page, and a request repairs only
    the pages that it needs.
+
+## Other rules
+- A store has a fixed number of pages, each with 4,080 bytes of data, and takes 8 KB of disk for
+  each. It's only created in an empty folder, so remove what an interrupted creation left.
+- One process has a store open at a time, and another is refused at once. Requests and idle turns
+  run one at a time, so a request that arrives during a turn waits for it.
+- Idle turns repair first the page that has been behind the longest. They make a checkpoint after
+  256 repairs, after 4 MB of new log, and when the repairs are done. With no idle turns, the log
+  grows until the store is closed.
+- A kill undoes the repairs since the last checkpoint, so the backlog can go up. Closing a store
+  saves its repairs, and leaves the rest of the backlog for the next run.
+- After a failed write or sync, or a failed read of a copy that no checkpoint has saved, the store
+  refuses everything until it's opened again.
+- A damaged page is refused, and keeps its records, while other pages are served and repaired. Idle
+  turns try it once in each run. A damaged checkpoint or log stops the store from opening.
+- Until a checkpoint has seen them, damage to the very last commit, or the loss of the log's end,
+  can't be told from a write that was cut off. The store opens without those commits.
+- A replay's wait runs from the request's arrival to its answer. It's real time, and includes any
+  restart, idle turn or earlier request that was in the way. The time between requests is skipped.
+- `status` repairs nothing, but like any restart it may copy the last commit to a new log file.
