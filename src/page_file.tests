@@ -41,3 +41,13 @@ test "unsynced writes don't pile up" {
   after = open(".")
   expect after.read(0, PageCopy { version: 1, slot: :second }) == filled(0, 1)
 }
+
+test "a write fails if the sync that it has to make first does" {
+  create(".", 1)
+  var pages = open(".")
+  for _ in 0..max_unsynced_writes { pages.write(filled(0, 1), :second) }
+  Fs.failing_syncs = 1
+  writes_before = Disk.write_at.calls.size
+  expect pages.write(filled(0, 2), :second) fails io.Error { reason: :other, .. }
+  expect Disk.write_at.calls.size == writes_before
+}

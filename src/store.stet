@@ -45,6 +45,30 @@ pub type Store {
   is_stopped: Bool = false,
   _lock: io.Lock,
 }
+  // A failed write, sync or removal stops the store, and is reported.
+  claim every pub method { @is_stopped or no_change_failed() }
+  claim every pub method {
+    if succeeds { not @is_stopped }
+  }
+
+  // A store that has stopped refuses all work, and leaves its files as they are.
+  claim every pub method {
+    if old @is_stopped { fails Refusal.stopped and @is_stopped and changed_no_file() }
+  }
+
+spec fn no_change_failed() -> Bool {
+  io.File.write_at never failed
+    and io.File.sync never failed
+    and io.save never failed
+    and io.remove never failed
+}
+
+spec fn changed_no_file() -> Bool {
+  io.File.write_at never called
+    and io.File.sync never called
+    and io.save never called
+    and io.remove never called
+}
 
 // No page gains or loses a committed change.
 spec fn keeps_commits(before: PageTable, after: PageTable) -> Bool {
@@ -114,6 +138,11 @@ pub fn Store.read(edit self, number: PageNumber) -> Page {
     other == number or @table.entries[other] == (old @table.entries)[other]
   }
 
+  // It stops if it can't read a copy that no checkpoint has saved.
+  claim every PageFile.read(_, asked, wanted) failed _ {
+    @is_stopped or wanted == (old @table.entries)[asked].saved
+  }
+
   if @is_stopped { fail Refusal.stopped }
   if number >= @page_count() { fail Refusal.no_such_page(number) }
 
@@ -145,6 +174,8 @@ pub fn Store.read(edit self, number: PageNumber) -> Page {
 
 // The copy needs no sync, because the log keeps its changes until a checkpoint has synced it.
 fn Store.write(edit self, contents: Page) {
+  claim if succeeds { no_change_failed() }
+
   // The copy that a restart would trust is never written over.
   claim before PageFile.write(_, written, slot) {
     slot != (old @table.entries)[written.number].saved.slot
@@ -180,6 +211,7 @@ pub fn Store.commit(edit self, changes: [Change]) {
 
   spec before = @table
   for _, contents in touched {
+    invariant no_change_failed()
     invariant every other in 0..before.entries.size {
       @table.entries[other].committed()
         == if touched.has(other) and not _rest.has(other) {
@@ -198,6 +230,8 @@ pub fn Store.commit(edit self, changes: [Change]) {
 // Repairs the pages that a commit needs, and returns them as it will leave them, with its records.
 fn Store.prepare(edit self, changes: [Change]) -> (Map<PageNumber, Page>, List<Record>) {
   claim keeps_commits(old @table, @table)
+  claim @is_stopped or no_change_failed()
+  claim if succeeds { @is_stopped == old @is_stopped }
   claim if succeeds { are_changed(result.0, old @table, changes) }
   claim if succeeds { result.1.map(each => each.change) == changes }
 

@@ -153,3 +153,80 @@ test "an unsaved copy that's found damaged stops the store, so a restart can reb
   var again = open("db", tiny)
   expect again.text(0) == "a"
 }
+
+type Job = read | commit | idle_turn | checkpoint | finish_recovery
+
+fn Store.work(edit self, job: Job) {
+  match job {
+    :read => _ = @read(0)
+    :commit => @commit([put(0, 2, "C"), put(3, 0, "e")])
+    :idle_turn => _ = @idle_turn()
+    :checkpoint => @checkpoint()
+    :finish_recovery => @finish_recovery()
+  }
+}
+
+fn expect_stopped(take store: Store) {
+  changes_before = Disk.changes_tried
+  for job in Job.all { expect store.work(job) fails Refusal.stopped }
+  expect store.close() fails Refusal.stopped
+  expect Disk.changes_tried == changes_before
+}
+
+fn failed_writes_and_syncs() -> Size {
+  Disk.write_at.calls.count(call => call.result is some(:failed(_)))
+    + Disk.sync.calls.count(call => call.result is some(:failed(_)))
+    + Disk.sync_yielding.calls.count(call => call.result is some(:failed(_)))
+}
+
+fn Store.has_finished(edit self, job: Job) -> Bool {
+  @work(job) catch io.Error(_) { return false }
+  true
+}
+
+test "whichever write or sync of a job fails, the store stops, though the disk works again" {
+  job = each(Job.all)
+  for delay in 0..100 {
+    io.remove_tree("db")
+    killed_store()
+    var store = open("db", tiny)
+    _ = store.read(1)  // This gives a checkpoint something to sync.
+
+    failures_before = failed_writes_and_syncs()
+    Disk.failing_changes = [delay]
+    has_finished = store.has_finished(job)
+    if not Disk.failing_changes.is_empty() {
+      expect has_finished and delay > 0
+      return
+    }
+
+    // `io.save` goes on if all that it can't do is to copy the old file's permissions.
+    if has_finished {
+      expect failed_writes_and_syncs() == failures_before
+      continue
+    }
+
+    expect_stopped(store)
+    Disk.restart(delay)
+    var again = open("db", tiny)
+    expect again.text(1) == "c" and again.text(2) == "d"
+    pair = (again.text(0), again.text(3))
+    expect pair == ("aB", "") or (job is :commit and pair == ("aBC", "e"))
+  }
+
+  panic("the job never finished")
+}
+
+test "a commit stops the store if the sync that limits unsynced writes fails" {
+  create("db", 1)
+  var store = open("db")
+  for _ in 0..1024 { store.commit([put(0, 0, "a")]) }
+  Disk.syncs_before_failure = 1  // The log's sync works.
+  expect store.commit([put(0, 0, "b")]) fails io.Error { .. }
+  Disk.syncs_before_failure = none
+  expect_stopped(store)
+
+  Disk.restart(0)
+  var again = open("db")
+  expect again.text(0) == "b"
+}
