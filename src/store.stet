@@ -96,6 +96,24 @@ pub fn create(folder: Path, page_count: PageCount) {
 pub fn open(folder: Path, tuning: Tuning = Tuning {}) -> Store {
   claim PageFile.read never called and PageFile.write never called
 
+  // It opens the page file, but only reads the checkpoint and the log, and only writes the log.
+  claim never uses files except [
+    io.lock,
+    io.sync,
+    io.list_names,
+    io.open_to_write,
+    io.read,
+    io.save,
+  ]
+  claim before io.read(path) {
+    path == checkpoint.path_in(folder) or wal.is_segment(folder, path)
+  }
+
+  claim before io.save(path) { wal.is_segment(folder, path) }
+
+  // A power cut can't bring back an older checkpoint than the one that it goes by.
+  claim if succeeds { io.sync(folder) returned _ }
+
   held = lock(folder)
   Checkpoint { salt, log, copies } = checkpoint.load(folder)
 

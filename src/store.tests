@@ -37,6 +37,20 @@ test "a restart reads no page, and a request repairs only its own" {
   expect store.missing_changes(1) == 1 and store.missing_changes(2) == 1
 }
 
+fn bytes_read() -> Int {
+  Fs.read.calls.sum(call => if call.result is some(:ok(bytes)) { bytes.size } else { 0 })
+    + Disk.read_at.calls.sum(call => if call.result is some(:ok(size)) { size } else { 0 })
+}
+
+test "a restart reads no more bytes than the checkpoint and the log have" {
+  killed_store()
+  others = io.list_names("db").filter(name => name != "pages")
+  allowed = others.sum(name => Fs.files["db/{name}"].size)
+  before = bytes_read()
+  _ = open("db", tiny)
+  expect bytes_read() - before == allowed
+}
+
 test "a commit to a page that's behind builds on the missing changes" {
   killed_store()
   var store = open("db", tiny)

@@ -23,6 +23,10 @@ pub type Wal {
 
 fn segment_path(folder: Path, start: Size) -> Path { "{folder}/log-{start.zero_pad(17)}" }
 
+pub spec fn is_segment(folder: Path, path: Path) -> Bool {
+  any start: Size { path == segment_path(folder, start) }
+}
+
 fn start_in_name(name: Str) -> Size? {
   digits = try name.strip_prefix("log-")
   if digits.size != 17 { return none }
