@@ -77,6 +77,17 @@ spec fn keeps_commits(before: PageTable, after: PageTable) -> Bool {
   }
 }
 
+spec fn names_page(changes: [Change], number: Int) -> Bool {
+  any change in changes { change.page == number }
+}
+
+// Each page that the changes don't name is just as it was, and so is still behind if it was.
+spec fn keeps_other_pages(before: PageTable, after: PageTable, changes: [Change]) -> Bool {
+  after.entries.size == before.entries.size and every number in 0..before.entries.size {
+    names_page(changes, number) or after.entries[number] == before.entries[number]
+  }
+}
+
 fn lock(folder: Path) -> io.Lock {
   io.lock("{folder}/", wait: 0s) catch io.Error { reason: :busy, .. } { fail Refusal.in_use }
 }
@@ -151,7 +162,10 @@ pub fn Store.read(edit self, number: PageNumber) -> Page {
 
   claim keeps_commits(old @table, @table)
 
-  // It repairs no other page.
+  // It reads, writes and repairs no other page.
+  claim never uses files except [PageFile.read, PageFile.write, Wal.read]
+  claim before PageFile.read(_, asked) { asked == number }
+  claim before PageFile.write(_, written) { written.number == number }
   claim every other in 0..@table.entries.size {
     other == number or @table.entries[other] == (old @table.entries)[other]
   }
@@ -218,6 +232,12 @@ pub fn Store.commit(edit self, changes: [Change]) {
     }
   }
 
+  // It reads, writes and repairs only the pages that it names.
+  claim never uses files except [PageFile.read, PageFile.write, Wal.read, Wal.append]
+  claim before PageFile.read(_, asked) { names_page(changes, asked) }
+  claim before PageFile.write(_, written) { names_page(changes, written.number) }
+  claim keeps_other_pages(old @table, @table, changes)
+
   if @is_stopped { fail Refusal.stopped }
   if changes.is_empty() { return }
 
@@ -230,6 +250,7 @@ pub fn Store.commit(edit self, changes: [Change]) {
   spec before = @table
   for _, contents in touched {
     invariant no_change_failed()
+    invariant keeps_other_pages(old @table, @table, changes)
     invariant every other in 0..before.entries.size {
       @table.entries[other].committed()
         == if touched.has(other) and not _rest.has(other) {
@@ -248,6 +269,7 @@ pub fn Store.commit(edit self, changes: [Change]) {
 // Repairs the pages that a commit needs, and returns them as it will leave them, with its records.
 fn Store.prepare(edit self, changes: [Change]) -> (Map<PageNumber, Page>, List<Record>) {
   claim keeps_commits(old @table, @table)
+  claim keeps_other_pages(old @table, @table, changes)
   claim @is_stopped or no_change_failed()
   claim if succeeds { @is_stopped == old @is_stopped }
   claim if succeeds { are_changed(result.0, old @table, changes) }
@@ -257,6 +279,7 @@ fn Store.prepare(edit self, changes: [Change]) -> (Map<PageNumber, Page>, List<R
   for done, change in changes {
     invariant keeps_commits(old @table, @table)
       and are_changed(touched, old @table, changes[..done])
+    invariant keeps_other_pages(old @table, @table, changes)
     invariant records.map(each => each.change) == changes[..done]
 
     if not touched.has(change.page) { touched[change.page] = @read(change.page) }
@@ -273,7 +296,8 @@ spec fn are_changed(touched: Map<PageNumber, Page>, before: PageTable, changes: 
   every number: PageNumber {
     count = changes.count(change => change.page == number)
     if touched.get(number) is some(contents) {
-      number < before.entries.size
+      names_page(changes, number)
+        and number < before.entries.size
         and contents.number == number
         and contents.version == before.entries[number].committed() + count
     } else {
@@ -288,6 +312,13 @@ pub type Turn = repaired(PageNumber) | checkpointed | nothing_to_do
 // page is damaged, that page stays behind and keeps its records, and the next turn goes on.
 pub fn Store.idle_turn(edit self) -> Turn {
   claim keeps_commits(old @table, @table)
+
+  // A turn repairs one page at most, and says so if it did.
+  claim if succeeds {
+    @table.backlog == old @table.backlog - if result is :repaired(_) { 1 } else { 0 }
+  }
+
+  claim PageFile.read.calls.size <= 1
 
   if @is_stopped { fail Refusal.stopped }
 

@@ -62,6 +62,13 @@ test "a commit to a page that's behind builds on the missing changes" {
   expect again.text(0) == "aBC" and again.text(1) == "c"
 }
 
+test "a commit repairs only the pages that it names" {
+  killed_store()
+  var store = open("db", tiny)
+  store.commit([put(1, 1, "x"), put(3, 0, "y")])
+  expect List.filled_by(4, number => store.missing_changes(number)) == [2, 0, 1, 0]
+}
+
 test "a commit that names an unknown page changes nothing" {
   killed_store()
   var store = open("db", tiny)
