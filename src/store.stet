@@ -4,6 +4,7 @@
 import io
 import ./checkpoint { Checkpoint }
 import ./damage { Damaged }
+import ./history { History }
 import ./page { Change, Page, PageNumber }
 import ./page_file { PageCopy, PageCount, PageFile }
 import ./page_table { Entry, PageTable }
@@ -88,6 +89,13 @@ spec fn keeps_other_pages(before: PageTable, after: PageTable, changes: [Change]
   }
 }
 
+// Each copy and each record that has come from the files agrees with the history. The claims on
+// `read` and `commit` show that only such ones are written, so this holds if they read back.
+spec fn has_read_only(history: History) -> Bool {
+  every PageFile.read returned contents { history.agrees_with_page(contents) }
+    and every Wal.read returned record { history.agrees_with_record(record) }
+}
+
 fn lock(folder: Path) -> io.Lock {
   io.lock("{folder}/", wait: 0s) catch io.Error { reason: :busy, .. } { fail Refusal.in_use }
 }
@@ -160,6 +168,17 @@ pub fn Store.read(edit self, number: PageNumber) -> Page {
       and not @table.entries[number].is_behind()
   }
 
+  // Each byte that it returns or writes is what the changes up to that version make it.
+  claim every history: History {
+    if succeeds and has_read_only(history) { history.agrees_with_page(result) }
+  }
+
+  claim before PageFile.write(_, written) {
+    every history: History {
+      if has_read_only(history) { history.agrees_with_page(written) }
+    }
+  }
+
   claim keeps_commits(old @table, @table)
 
   // It reads, writes and repairs no other page.
@@ -187,6 +206,10 @@ pub fn Store.read(edit self, number: PageNumber) -> Page {
 
   if @table.entries[number].is_behind() {
     for place in @table.entries[number].missing {
+      invariant every history: History {
+        if has_read_only(history) { history.agrees_with_page(contents) }
+      }
+
       Record { version, change } = @wal.read(place)
       if change.page != number or version != contents.version + 1 {
         fail Damaged.log(place.position)
