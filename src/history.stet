@@ -25,3 +25,11 @@ pub spec fn History.agrees_with_page(self, contents: Page) -> Bool {
 pub spec fn History.agrees_with_record(self, record: Record) -> Bool {
   record.change.page != @page or @changes.get(record.version - 1) == record.change
 }
+
+// Those of `changes` that are for the history's page come next in it, after `version`.
+pub spec fn History.goes_on_with(self, version: Int, changes: [Change]) -> Bool {
+  every index, change in changes {
+    earlier = changes[..index].count(other => other.page == @page)
+    change.page != @page or @changes.get(version + earlier) == change
+  }
+}

@@ -13,6 +13,8 @@ claim never uses io.remove except [wal.Wal.release_before]
 claim never uses wal.Wal.release_before except [store.Store.checkpoint]
 claim never uses checkpoint.save except [store.Store.checkpoint, store.create]
 claim never uses page_file.PageFile.write except [store.Store.write]
+claim never uses store.Store.write except [store.Store.read, store.Store.commit]
+claim never uses wal.Wal.append except [store.Store.commit]
 
 // Drives a page store that opens before its recovery ends.
 type Command =

@@ -96,6 +96,12 @@ spec fn has_read_only(history: History) -> Bool {
     and every Wal.read returned record { history.agrees_with_record(record) }
 }
 
+// The history has this commit's changes just after the ones that were committed before it.
+spec fn comes_next(history: History, before: PageTable, changes: [Change]) -> Bool {
+  history.page < before.entries.size
+    and history.goes_on_with(before.entries[history.page].committed(), changes)
+}
+
 fn lock(folder: Path) -> io.Lock {
   io.lock("{folder}/", wait: 0s) catch io.Error { reason: :busy, .. } { fail Refusal.in_use }
 }
@@ -184,7 +190,10 @@ pub fn Store.read(edit self, number: PageNumber) -> Page {
   // It reads, writes and repairs no other page.
   claim never uses files except [PageFile.read, PageFile.write, Wal.read]
   claim before PageFile.read(_, asked) { asked == number }
-  claim before PageFile.write(_, written) { written.number == number }
+  claim before PageFile.write(_, written) {
+    written.number == number and written.version == (old @table.entries)[number].committed()
+  }
+
   claim every other in 0..@table.entries.size {
     other == number or @table.entries[other] == (old @table.entries)[other]
   }
@@ -205,7 +214,8 @@ pub fn Store.read(edit self, number: PageNumber) -> Page {
   }
 
   if @table.entries[number].is_behind() {
-    for place in @table.entries[number].missing {
+    for done, place in @table.entries[number].missing {
+      invariant contents.version == newest.version + done
       invariant every history: History {
         if has_read_only(history) { history.agrees_with_page(contents) }
       }
@@ -255,6 +265,21 @@ pub fn Store.commit(edit self, changes: [Change]) {
     }
   }
 
+  // What it logs and writes is each page's history, with these changes added in order.
+  claim before Wal.append(_, logged) { are_right_records(logged, old @table, changes) }
+  claim before PageFile.write(_, written) {
+    every history: History {
+      if comes_next(history, old @table, changes) and has_read_only(history) {
+        history.agrees_with_page(written)
+      }
+    }
+  }
+
+  // No change reaches the page file before the log has it.
+  claim before PageFile.write(_, written) {
+    Wal.append returned _ or written.version == (old @table.entries)[written.number].committed()
+  }
+
   // It reads, writes and repairs only the pages that it names.
   claim never uses files except [PageFile.read, PageFile.write, Wal.read, Wal.append]
   claim before PageFile.read(_, asked) { names_page(changes, asked) }
@@ -297,12 +322,18 @@ fn Store.prepare(edit self, changes: [Change]) -> (Map<PageNumber, Page>, List<R
   claim if succeeds { @is_stopped == old @is_stopped }
   claim if succeeds { are_changed(result.0, old @table, changes) }
   claim if succeeds { result.1.map(each => each.change) == changes }
+  claim if succeeds {
+    are_right_records(result.1, old @table, changes)
+      and are_right_pages(result.0, old @table, changes)
+  }
 
   var touched = Map<PageNumber, Page>(), records = List<Record>()
   for done, change in changes {
     invariant keeps_commits(old @table, @table)
       and are_changed(touched, old @table, changes[..done])
     invariant keeps_other_pages(old @table, @table, changes)
+    invariant are_right_records(records, old @table, changes)
+    invariant are_right_pages(touched, old @table, changes)
     invariant records.map(each => each.change) == changes[..done]
 
     if not touched.has(change.page) { touched[change.page] = @read(change.page) }
@@ -325,6 +356,26 @@ spec fn are_changed(touched: Map<PageNumber, Page>, before: PageTable, changes: 
         and contents.version == before.entries[number].committed() + count
     } else {
       count == 0
+    }
+  }
+}
+
+spec fn are_right_records(records: [Record], before: PageTable, changes: [Change]) -> Bool {
+  every history: History {
+    if comes_next(history, before, changes) {
+      every record in records { history.agrees_with_record(record) }
+    }
+  }
+}
+
+spec fn are_right_pages(
+  touched: Map<PageNumber, Page>,
+  before: PageTable,
+  changes: [Change],
+) -> Bool {
+  every history: History {
+    if comes_next(history, before, changes) and has_read_only(history) {
+      touched.get(history.page) is not some(contents) or history.agrees_with_page(contents)
     }
   }
 }
