@@ -104,6 +104,11 @@ pub fn PageTable.oldest_missing(self, log_end: Size) -> Size {
   oldest
 }
 
+pub spec fn PageTable.has_saved(self, copies: [PageCopy]) -> Bool {
+  copies.size == @entries.size
+    and every number in 0..copies.size { @entries[number].saved == copies[number] }
+}
+
 pub fn PageTable.newest_copies(self) -> List<PageCopy> { @entries.map(entry => entry.newest) }
 
 // Call this once a checkpoint names the newest copies.

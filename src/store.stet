@@ -57,6 +57,16 @@ pub type Store {
     if old @is_stopped { fails Refusal.stopped and @is_stopped and changed_no_file() }
   }
 
+  // Only a checkpoint changes which copies are safe, and then to the ones that it has saved.
+  claim every pub method {
+    @is_stopped
+      or if checkpoint.save called {
+        last checkpoint.save(_, saving) returned _ and @table.has_saved(saving.copies)
+      } else {
+        keeps_saved(old @table, @table)
+      }
+  }
+
 spec fn no_change_failed() -> Bool {
   io.File.write_at never failed
     and io.File.sync never failed
@@ -102,6 +112,12 @@ spec fn comes_next(history: History, before: PageTable, changes: [Change]) -> Bo
     and history.goes_on_with(before.entries[history.page].committed(), changes)
 }
 
+spec fn keeps_saved(before: PageTable, after: PageTable) -> Bool {
+  after.entries.size == before.entries.size and every number in 0..before.entries.size {
+    after.entries[number].saved == before.entries[number].saved
+  }
+}
+
 fn lock(folder: Path) -> io.Lock {
   io.lock("{folder}/", wait: 0s) catch io.Error { reason: :busy, .. } { fail Refusal.in_use }
 }
@@ -135,6 +151,11 @@ pub fn open(folder: Path, tuning: Tuning = Tuning {}) -> Store {
   }
 
   claim before io.save(path) { wal.is_segment(folder, path) }
+
+  // The safe copies are the ones that the checkpoint names.
+  claim if succeeds {
+    any checkpoint.load returned loaded { result.table.has_saved(loaded.copies) }
+  }
 
   // A power cut can't bring back an older checkpoint than the one that it goes by.
   claim if succeeds { io.sync(folder) returned _ }
@@ -240,6 +261,14 @@ pub fn Store.read(edit self, number: PageNumber) -> Page {
 // The copy needs no sync, because the log keeps its changes until a checkpoint has synced it.
 fn Store.write(edit self, contents: Page) {
   claim if succeeds { no_change_failed() }
+
+  // The table says where the copy went.
+  claim if succeeds {
+    any PageFile.write(_, written, slot) returned _ {
+      newest = @table.entries[contents.number].newest
+      written == contents and newest.version == contents.version and newest.slot == slot
+    }
+  }
 
   // The copy that a restart would trust is never written over.
   claim before PageFile.write(_, written, slot) {
