@@ -32,7 +32,18 @@ pub fn Page.apply(edit self, change: Change) {
   @version += 1
 }
 
+// `stored` is this page's form on disk, with the right checksum.
+pub spec fn Page.is_stored_as(self, stored: [u8]) -> Bool {
+  stored.size == 4096
+    and stored.load_le32(0) == crc.crc32c_of(0, stored[4..])
+    and stored.load_le32(4) == @number
+    and stored.load_le64(8) == @version
+    and stored[16..] == @body
+}
+
 pub fn Page.encode(self) -> [u8; stored_size] {
+  claim @is_stored_as(result)
+
   var stored = [u8(0); stored_size]
   stored.store_le32(4, u32(@number))
   stored.store_le64(8, u64(@version))
@@ -44,6 +55,14 @@ pub fn Page.encode(self) -> [u8; stored_size] {
 // Returns none unless `stored` is an intact copy of just this version of this page.
 pub fn decode(stored: [u8], number: PageNumber, version: Size) -> Page? {
   claim if result is some(page) { page.number == number and page.version == version }
+  claim if result is some(page) { page.is_stored_as(stored) }
+
+  // What was encoded reads back.
+  claim every page: Page {
+    if page.is_stored_as(stored) and page.number == number and page.version == version {
+      result == page
+    }
+  }
 
   if stored.size != stored_size { return none }
   if stored.load_le32(0) != crc.crc32c(0, stored[4..]) { return none }

@@ -32,8 +32,24 @@ pub fn open(folder: Path) -> PageFile {
 
 fn position_of(number: PageNumber, slot: Slot) -> Size { (2 * number + Int(slot)) * stored_size }
 
+// No two slots share a byte, so a write can't harm another copy.
+pub proof fn slots_are_apart(a: PageNumber, a_slot: Slot, b: PageNumber, b_slot: Slot) {
+  require a != b or a_slot != b_slot
+  claim (position_of(a, a_slot) - position_of(b, b_slot)).abs() >= stored_size
+}
+
 pub fn PageFile.read(self, number: PageNumber, wanted: PageCopy) -> Page {
   claim if succeeds { result.number == number and result.version == wanted.version }
+  claim if wanted.version == 0 { succeeds and result.body.all(byte => byte == 0) }
+
+  // Any other version is what the slot holds.
+  claim never uses files except [io.File.read_at]
+  claim every file: List<u8> {
+    at = position_of(number, wanted.slot)
+    if succeeds and wanted.version > 0 and io.holds(@file.name, file) {
+      at + stored_size <= file.size and result.is_stored_as(file[at..at + stored_size])
+    }
+  }
 
   if wanted.version == 0 { return Page.blank(number) }
   var stored = [u8(0); stored_size]
@@ -43,6 +59,12 @@ pub fn PageFile.read(self, number: PageNumber, wanted: PageCopy) -> Page {
 
 // The copy may not be durable until `sync`.
 pub fn PageFile.write(edit self, contents: Page, slot: Slot) {
+  claim before io.File.write_at(_, at, stored) {
+    at == position_of(contents.number, slot) and contents.is_stored_as(stored)
+  }
+
+  claim if succeeds { io.File.write_at returned _ }
+
   if @unsynced_writes >= max_unsynced_writes { @sync() }
   @file.write_at(position_of(contents.number, slot), contents.encode())
   @unsynced_writes += 1
