@@ -21,9 +21,38 @@ fn checksum(salt: u32, position: Size, record: [u8]) -> u32 {
   crc.crc32c(salt ^ u32.wrap(position), record[4..])
 }
 
+// `stored` is all of this record's form on disk, for this position in the log.
+pub spec fn Record.is_stored_as(self, stored: [u8], salt: u32, position: Int) -> Bool {
+  stored.size == 29 + @change.bytes.size
+    and stored.load_le32(0) == crc.crc32c_of(salt ^ u32.wrap(position), stored[4..])
+    and stored.load_le64(4) <= position
+    and stored.load_le32(12) == @change.page
+    and stored.load_le64(16) == @version
+    and stored.load_le16(24) == @change.offset
+    and stored.load_le16(26) == @change.bytes.size
+    and stored[29..] == @change.bytes
+}
+
+spec fn size_of(records: [Record]) -> Int { records.sum(record => 29 + record.change.bytes.size) }
+
+// The record with this index is in its place in the commit, and is marked if it's the last.
+spec fn has_record(bytes: [u8], records: [Record], index: Int, salt: u32, position: Int) -> Bool {
+  at = size_of(records[..index])
+  end = at + 29 + records[index].change.bytes.size
+  end <= bytes.size
+    and records[index].is_stored_as(bytes[at..end], salt, position + at)
+    and (bytes[at + 28] == 1) == (index == records.size - 1)
+}
+
 pub fn encode_commit(records: [Record], salt: u32, position: Size) -> List<u8> {
+  claim result.size == size_of(records)
+  claim every index in 0..records.size { has_record(result, records, index, salt, position) }
+
   var out = List<u8>()
   for index, record in records {
+    invariant out.size == size_of(records[..index])
+    invariant every done in 0..index { has_record(out, records, done, salt, position) }
+
     at = out.size
     out.put_le32(0)
     out.put_le64(u64(position))
@@ -58,6 +87,16 @@ fn read_header(bytes: [u8], salt: u32, position: Size) -> Header? {
 }
 
 pub fn decode(bytes: [u8], salt: u32, position: Size) -> Record? {
+  // It returns what was encoded, and nothing else.
+  claim if result is some(record) {
+    size = 29 + record.change.bytes.size
+    size <= bytes.size and record.is_stored_as(bytes[..size], salt, position)
+  }
+
+  claim every record: Record {
+    if record.version > 0 and record.is_stored_as(bytes, salt, position) { result == record }
+  }
+
   Header { summary, offset, .. } = try read_header(bytes, salt, position)
   change = Change { page: summary.page, offset, bytes: bytes[header_size..summary.place.size] }
   Record { version: summary.version, change }
