@@ -44,9 +44,12 @@ spec fn has_record(bytes: [u8], records: [Record], index: Int, salt: u32, positi
     and (bytes[at + 28] == 1) == (index == records.size - 1)
 }
 
+pub spec fn starts_with_commit(bytes: [u8], records: [Record], salt: u32, position: Int) -> Bool {
+  every index in 0..records.size { has_record(bytes, records, index, salt, position) }
+}
+
 pub fn encode_commit(records: [Record], salt: u32, position: Size) -> List<u8> {
-  claim result.size == size_of(records)
-  claim every index in 0..records.size { has_record(result, records, index, salt, position) }
+  claim result.size == size_of(records) and starts_with_commit(result, records, salt, position)
 
   var out = List<u8>()
   for index, record in records {
@@ -102,12 +105,60 @@ pub fn decode(bytes: [u8], salt: u32, position: Size) -> Record? {
   Record { version: summary.version, change }
 }
 
+spec fn is_valid(commit: [Record]) -> Bool {
+  commit.size > 0 and every record in commit { record.version > 0 }
+}
+
+spec fn is_cut_off(bytes: [u8], records: [Record], salt: u32, position: Int) -> Bool {
+  is_valid(records) and bytes.size < size_of(records) and any whole: List<u8> {
+    bytes.is_prefix_of(whole) and starts_with_commit(whole, records, salt, position)
+  }
+}
+
+// Each summary has its record's page, version and place.
+spec fn are_found(found: [Summary], records: [Record], position: Int) -> Bool {
+  found.size <= records.size and every index, summary in found {
+    summary.page == records[index].change.page
+      and summary.version == records[index].version
+      and summary.place.position == position + size_of(records[..index])
+      and summary.place.size == 29 + records[index].change.bytes.size
+  }
+}
+
 // Returns the size of the commit that `bytes` begins with, and fills `found` with its records. It
 // returns none unless all of the commit is there. `position` may be partway through a commit.
 pub fn scan_commit(bytes: [u8], salt: u32, position: Size, edit found: List<Summary>) -> Size? {
+  // It finds each record of a whole commit, whatever follows it.
+  claim every records: List<Record> {
+    if is_valid(records) and starts_with_commit(bytes, records, salt, position) {
+      result == size_of(records)
+        and found.size == records.size
+        and are_found(found, records, position)
+    }
+  }
+
+  // It refuses a commit that's cut off, wherever that is.
+  claim every records: List<Record> {
+    if is_cut_off(bytes, records, salt, position) { result is none }
+  }
+
   found.clear()
   var at = 0
   loop {
+    invariant every records: List<Record> {
+      if is_cut_off(bytes, records, salt, position) {
+        found.size < records.size and at == size_of(records[..found.size])
+      }
+    }
+
+    invariant every records: List<Record> {
+      if is_valid(records) and starts_with_commit(bytes, records, salt, position) {
+        found.size < records.size
+          and at == size_of(records[..found.size])
+          and are_found(found, records, position)
+      }
+    }
+
     header = try read_header(bytes[at..], salt, position + at)
     found.push(header.summary)
     at += header.summary.place.size

@@ -94,6 +94,17 @@ pub fn Wal.append(edit self, records: [Record]) {
     after io.File.write_at returned _ { io.File.sync returned _ }
   }
 
+  // It writes just these records, at the log's end.
+  claim before io.File.write_at(_, at, commit) {
+    old @starts.last() == old @end - at
+      and record.starts_with_commit(commit, records, old @salt, old @end)
+  }
+
+  claim before io.save(path, commit) {
+    path == segment_path(old @folder, old @end)
+      and record.starts_with_commit(commit, records, old @salt, old @end)
+  }
+
   commit = record.encode_commit(records, @salt, @end)
   if @tail is some(file) and @starts.last() is some(start) and @end - start < @segment_bytes {
     file.write_at(@end - start, commit)
@@ -127,7 +138,18 @@ pub fn Wal.release_before(edit self, position: Size) {
     if (old self).keeps(at) { @keeps(at) }
   }
 
+  // A file is only removed if its segment ends at or before the position.
+  claim before io.remove(path) {
+    any index, start in old @starts {
+      path == segment_path(old @folder, start)
+        and ((old @starts).get(index + 1) else old @end) <= position
+    }
+  }
+
   while @starts.first() is some(start) {
+    invariant @starts.size <= old @starts.size
+      and @starts == (old @starts)[old @starts.size - @starts.size..]
+
     if (@starts.get(1) else @end) > position or (@starts.size == 1 and @tail is not none) { break }
     _ = @readers.swap_remove(start)
 
