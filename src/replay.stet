@@ -146,11 +146,20 @@ fn Replay.take_idle_turns(edit self, edit db: Store) {
 }
 
 fn Replay.check(self, sheet: Page) {
+  claim succeeds == (sheet.body == @acknowledged.sheet(sheet.number))
+
   if sheet.body != @acknowledged.sheet(sheet.number) { fail WrongSheet { room: sheet.number } }
 }
 
 // Opens the store once more, so that it checks what's in the files.
 fn Replay.check_every_sheet(self, folder: Path) {
+  // It prints nothing until each room's sheet has passed.
+  claim before print(_) {
+    every room in 0..@plan.rooms {
+      any Replay.check(_, sheet) returned _ { sheet.number == room }
+    }
+  }
+
   var db = store.open(folder)
   for room in 0..@plan.rooms { @check(db.read(room)) }
   print("Every room holds just the answers that were acknowledged.")
