@@ -63,6 +63,16 @@ test "a wait includes the restart, and the requests that are ahead in the queue"
   })
 }
 
+test "a wait includes the request's own work, and with --full all of the recovery" with scenarios {
+  with_tool(() => {
+    plan = "{small} --kills 1 --gap 1m --idle-turns 0"
+    lazy = times(run_command("replay a {plan}").stdout)
+    full = times(run_command("replay b {plan} --full").stdout)
+    expect lazy.all(time => time > 0.0)
+    expect full[0] > lazy[0] and full[1] > lazy[1]
+  })
+}
+
 type Few = Int where 0 <= it <= 9
 
 test "the final contents don't depend on the kills, or on how they're recovered from" (
