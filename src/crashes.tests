@@ -3,7 +3,7 @@ import io
 import system { FakeDisk }
 import ./full_recovery
 import ./page { Change }
-import ./store { Store, Tuning }
+import ./store { Refusal, Store, Tuning }
 
 with Fs, Disk, FileInfo, FileControl = FakeDisk.new()
 
@@ -149,5 +149,44 @@ test "a fault at each write, and then a second at each write of the recovery" {
 
     if not was_first_met { break }
     expect first_delay < 99
+  }
+}
+
+// Goes on with the steps after a failure, as a server would, unless the store has stopped. If it
+// hasn't, a commit that failed must have changed nothing.
+fn Model.press_on(edit self, edit db: Store, steps: [Step]) {
+  for step in steps {
+    @take_step(edit db, step) catch io.Error(_) {
+      if is_stopped(edit db) { break }
+      @in_doubt = none
+    }
+  }
+}
+
+fn is_stopped(edit db: Store) -> Bool {
+  db.commit([]) catch Refusal.stopped { return true }
+  false
+}
+
+test "work goes on after any one call fails, even a read, and nothing is lost" {
+  set_time_limit(120s)
+  for delay in 0..1000 {
+    io.remove_tree("db")
+    var model = new_store()
+    _ = model.run(morning, :kill, 1000, 0)
+
+    Disk.failing_calls = [delay]
+    {
+      var db = store.open("db", tuning)
+      model.press_on(edit db, recovery + morning)
+      db.close() catch Refusal.stopped {}
+    } catch io.Error(_) {}
+
+    was_fault_met = Disk.failing_calls.is_empty()
+    Disk.failing_calls = []
+    Disk.restart(delay)
+    model.finish()
+    if not was_fault_met { break }
+    expect delay < 999
   }
 }

@@ -94,6 +94,24 @@ test "a record that's damaged after the scan fails only its own page" {
   expect store.text(1) == "c" and store.backlog() == 2
 }
 
+test "an intact record is refused if it isn't the change that the page lacks" {
+  killed_store()
+  var store = open("db", tiny)
+  (number, version) = each((1, 1), (0, 2))
+  wrong = Record { version, change: put(number, 0, "xy") }
+  Fs.files["db/log-00000000000000000"] = record.encode_commit([wrong], store.wal.salt, 0)
+  expect store.read(0) fails Damaged.log(0)
+  expect store.missing_changes(0) == 2
+}
+
+test "a log that's cut short after the scan fails the pages that need the rest" {
+  killed_store()
+  var store = open("db", tiny)
+  Fs.files["db/log-00000000000000000"].truncate(70)
+  expect store.read(0) fails Damaged.log(61)
+  expect store.text(1) == "c" and store.missing_changes(0) == 2
+}
+
 test "a store can't be opened twice, or created over another" {
   killed_store()
   expect create("db", 1) fails Refusal.folder_not_empty
