@@ -15,6 +15,8 @@ pub fn path_in(folder: Path) -> Path { "{folder}/checkpoint" }
 
 // Replaces the old checkpoint all at once, and durably.
 pub fn save(folder: Path, checkpoint: Checkpoint) {
+  claim never uses files except [io.save]
+  claim before io.save(path) { path == path_in(folder) }
   claim if succeeds { io.save(durable: true) returned _ }
 
   var stored = bytes.encode(checkpoint)

@@ -9,7 +9,16 @@ import ./store
 import ./wal
 
 // The store's claims about these calls cover every one that the program makes.
+claim never uses files except [
+  store.create,
+  store.open,
+  store.Store.read,
+  store.Store.commit,
+  store.Store.checkpoint,
+]
+
 claim never uses io.remove except [wal.Wal.release_before]
+claim never uses io.File.write_at except [page_file.PageFile.write, wal.Wal.append]
 claim never uses wal.Wal.release_before except [store.Store.checkpoint]
 claim never uses checkpoint.save except [store.Store.checkpoint, store.create]
 claim never uses page_file.PageFile.write except [store.Store.write]

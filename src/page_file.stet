@@ -59,6 +59,7 @@ pub fn PageFile.read(self, number: PageNumber, wanted: PageCopy) -> Page {
 
 // The copy may not be durable until `sync`.
 pub fn PageFile.write(edit self, contents: Page, slot: Slot) {
+  claim never uses files except [io.File.write_at, io.File.sync]
   claim before io.File.write_at(_, at, stored) {
     at == position_of(contents.number, slot) and contents.is_stored_as(stored)
   }
@@ -71,6 +72,7 @@ pub fn PageFile.write(edit self, contents: Page, slot: Slot) {
 }
 
 pub fn PageFile.sync(edit self) {
+  claim never uses files except [io.File.sync]
   claim if succeeds { io.File.sync returned _ }
 
   @file.sync()

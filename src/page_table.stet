@@ -12,7 +12,12 @@ pub data Entry { saved: PageCopy, newest: PageCopy, missing: List<Place> = [] }
 // The version that the page has with every committed change in it.
 pub spec fn Entry.committed(self) -> Int { @newest.version + @missing.size }
 
-pub fn Entry.is_behind(self) -> Bool { not @missing.is_empty() }
+pub fn Entry.is_behind(self) -> Bool {
+  claim result == (@newest.version < @committed())
+
+  not @missing.is_empty()
+}
+
 pub fn Entry.spare_slot(self) -> Slot { @saved.slot.other() }
 
 // `backlog` counts the pages that are behind. `queue` has them in the order that they fell behind,

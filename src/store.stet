@@ -450,6 +450,7 @@ pub fn Store.checkpoint(edit self) {
       and (old @table).needs_nothing_before(saving.log.start)
   }
 
+  claim never uses files except [PageFile.sync, checkpoint.save, Wal.release_before]
   claim before Wal.release_before(_, position) {
     any checkpoint.save(_, saved) returned _ { saved.log.start == position }
   }

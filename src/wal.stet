@@ -95,6 +95,7 @@ pub fn Wal.append(edit self, records: [Record]) {
   }
 
   // It writes just these records, at the log's end.
+  claim never uses files except [io.File.write_at, io.File.sync, io.save, io.open_to_write]
   claim before io.File.write_at(_, at, commit) {
     old @starts.last() == old @end - at
       and record.starts_with_commit(commit, records, old @salt, old @end)
@@ -117,6 +118,8 @@ pub fn Wal.append(edit self, records: [Record]) {
 }
 
 pub fn Wal.read(edit self, place: Place) -> Record {
+  claim never uses files except [io.open, io.File.read_exact]
+
   index = @starts.partition_point(start => start <= place.position) - 1
   start = @starts.get(index) else panic("a record was released while its page was behind")
   if not @readers.has(start) {
@@ -137,6 +140,8 @@ pub fn Wal.release_before(edit self, position: Size) {
   claim every at in position..@end {
     if (old self).keeps(at) { @keeps(at) }
   }
+
+  claim never uses files except [io.remove]
 
   // A file is only removed if its segment ends at or before the position.
   claim before io.remove(path) {
