@@ -42,6 +42,14 @@ test "unsynced writes don't pile up" {
   expect after.read(0, PageCopy { version: 1, slot: :second }) == filled(0, 1)
 }
 
+test "one sync makes room for as many writes again" {
+  create(".", 1)
+  var pages = open(".")
+  syncs_before = Disk.sync_yielding.calls.size
+  for _ in 0..2 * max_unsynced_writes { pages.write(filled(0, 1), :second) }
+  expect Disk.sync_yielding.calls.size == syncs_before + 1
+}
+
 test "a write fails if the sync that it has to make first does" {
   create(".", 1)
   var pages = open(".")

@@ -19,9 +19,10 @@ test "a scan finds which pages are behind, and where their changes are" {
     == [[], [60], [30, 90]]
 }
 
-test "a gap in the versions, or an unknown page, is damage" {
+test "a gap or a repeat in the versions, or an unknown page, is damage" {
   var pages = scanned()
   expect pages.note(found(2, 4, 120)) fails Damaged.log(120)
+  expect pages.note(found(2, 2, 120)) fails Damaged.log(120)
   expect pages.note(found(3, 1, 120)) fails Damaged.log(120)
 }
 

@@ -450,6 +450,11 @@ pub fn Store.checkpoint(edit self) {
       and (old @table).needs_nothing_before(saving.log.start)
   }
 
+  // It records the log's end and salt, so that a restart can tell if any of the log is gone.
+  claim before checkpoint.save(_, saving) {
+    saving.log.end == old @wal.end and saving.salt == old @wal.salt
+  }
+
   claim never uses files except [PageFile.sync, checkpoint.save, Wal.release_before]
   claim before Wal.release_before(_, position) {
     any checkpoint.save(_, saved) returned _ { saved.log.start == position }

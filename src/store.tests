@@ -119,6 +119,27 @@ test "a store can't be opened twice, or created over another" {
   expect open("db") fails Refusal.in_use
 }
 
+test "a store can't be created while another process is creating one" {
+  io.make_folders("db")
+  _held = lock("db")
+  expect create("db", 1) fails Refusal.in_use
+  expect io.list_names("db").is_empty()
+}
+
+test "another store's log is refused" {
+  killed_store()
+  create("other", 4)
+  io.copy_file("db/log-00000000000000000", "other/log-00000000000000000")
+  expect open("other") fails Damaged.log(0)
+}
+
+test "the loss of the log's end is noticed, once a checkpoint has seen it" {
+  killed_store()
+  open("db", tiny).close()
+  io.remove("db/log-00000000000000091")
+  expect open("db", tiny) fails Damaged.log(91)
+}
+
 fn Store.turns(edit self, count: Size) -> List<Turn> { List.filled_by(count, _ => @idle_turn()) }
 
 test "idle turns repair the oldest page first, and save their work" {

@@ -47,6 +47,41 @@ test "there can be more segments than open files" {
   expect versions() == List.filled_by(200, i => i + 1)
 }
 
+test "few segments are kept open, and none that has been released" {
+  var wal = with_commits(200)
+  wal.close_segment()
+  for index in 0..200 {
+    _ = wal.read(Place { position: index * commit_size, size: commit_size })
+    expect Disk.open_count() <= max_open_segments
+  }
+
+  wal.release_before(wal.end)
+  expect Disk.open_count() == 0
+}
+
+test "a dropped commit that turns up whole gives way to the one that took its place" {
+  _ = with_commits(2)
+  whole = copy Fs.files[segment(0)]
+  Fs.files[segment(0)].truncate(45)
+
+  // A checkpoint has seen the first commit, so the restart leaves this segment as it is.
+  var wal = reopen(Extent { start: 0, end: commit_size })
+  wal.append([numbered(9)])
+  Fs.files[segment(0)] = whole
+  expect versions() == [1, 9]
+}
+
+test "a file that isn't named as a segment is left alone" {
+  _ = with_commits(3)
+  name = each("log-5", "log-", "{segment(0)}.bak", "log-0000000000000000x")
+  Fs.files[name] = [1, 2, 3]
+  expect versions() == [1, 2, 3]
+  var wal = reopen()
+  wal.close_segment()
+  wal.release_before(wal.end)
+  expect io.list_names(".") == [name]
+}
+
 test "a torn last commit is dropped, and the log goes on" {
   _ = with_commits(4)
   size = each(30..60)
