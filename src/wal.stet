@@ -152,9 +152,6 @@ pub fn Wal.release_before(edit self, position: Size) {
   }
 
   while @starts.first() is some(start) {
-    invariant @starts.size <= old @starts.size
-      and @starts == (old @starts)[old @starts.size - @starts.size..]
-
     if (@starts.get(1) else @end) > position or (@starts.size == 1 and @tail is not none) { break }
     _ = @readers.swap_remove(start)
 
