@@ -347,6 +347,10 @@ pub fn Store.commit(edit self, changes: [Change]) {
 fn Store.prepare(edit self, changes: [Change]) -> (Map<PageNumber, Page>, List<Record>) {
   claim keeps_commits(old @table, @table)
   claim keeps_other_pages(old @table, @table, changes)
+  claim before PageFile.write(_, written) {
+    written.version == (old @table.entries)[written.number].committed()
+  }
+
   claim @is_stopped or no_change_failed()
   claim if succeeds { @is_stopped == old @is_stopped }
   claim if succeeds { are_changed(result.0, old @table, changes) }
