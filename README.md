@@ -44,15 +44,42 @@ is a folder with three kinds of file.
 
 ## What's proved
 
+**Reads and commits**
 - A read returns the page at its latest committed version, going by the changes that the scan found
-  and the commits since. It repairs no other page, and opening a store reads and writes no page.
-- Applying a change replaces just the bytes that it names.
-- Reads, idle turns and checkpoints never change a page's committed version, and a commit raises it
-  by one for each change. The backlog is the exact number of pages that are behind.
+  and the commits since. Reads, idle turns and checkpoints never change a page's committed version,
+  and a commit raises it by one for each change.
+- Each byte that a read returns is what the latest change to it says, or else zero, provided that
+  the pages and records that came from the files were right. On the same condition, each page that
+  a repair or a commit writes is right. So is each record that a commit logs.
 - A commit succeeds only after the log has been given all of its changes, and has synced its write.
+  None of its changes goes to the page file before that.
+
+**Nobody waits for other pages**
+- Opening a store reads only the checkpoint and the log, and writes only to the log.
+- A read or a commit reads, writes and repairs only the pages that it names. An idle turn repairs
+  one page at most. The backlog is the exact number of pages that are behind.
+
+**The log outlasts the repairs**
 - The log is released only after the page file has been synced and then a checkpoint saved, and
-  never past a change that a page is known to lack.
-- No page is written to the slot that the store knows as its safe one.
+  never past a change that a page is known to lack. A log file is only removed if, by the store's
+  list of them, it ends at or before that point.
+- No page is written to the slot that's named by the checkpoint that the store last loaded or saved,
+  and no two slots overlap.
+- If a write, a sync or a removal fails in an open store, the call fails and the store stops. It
+  also stops if it can't read a copy that no checkpoint has saved. It then refuses every read,
+  commit, idle turn and checkpoint, and changes no file.
+
+**Formats**
+- A page or a record that was encoded decodes to the same one. A page is written to its own slot
+  and read from the slot that's asked for, and a commit is written at the log's end.
+- Given the bytes from a commit's start, the scan finds all of its records if it's whole, and
+  refuses it if it's cut short.
+
+**The replay** says that every room holds the acknowledged answers only after it has compared each
+room's sheet with its own list of them.
+
+Each of these is about one call, and trusts Stet's file library. No proof follows the files through
+a crash, or shows that a valid request succeeds.
 
 ## What's checked at run time
 
@@ -62,9 +89,14 @@ every page, with the answers that were acknowledged.
 
 ## What's only tested
 
-That the scan finds every commit, that the right bytes come back from the files, that a release
-removes the right files, that a commit is all or nothing, and that the final contents equal those
-from a full recovery. src/crashes.tests compares the store with a plain list and with a separate
-full recovery. It tries a kill, a power cut, a failed write and a failed sync at each write of a
-run, and then again at each write of the recovery. test/real_kills.py sends real SIGKILLs to a
-replay and then to its recovery.
+- That a restart finds every commit across the log's files, that the files give back what was
+  written, that a commit is all or nothing after a crash, and that the final contents equal those
+  from a full recovery. src/crashes.tests compares the store with a plain list and with a separate
+  full recovery. It tries a kill, a power cut, a failed write and a failed sync at each write of a
+  run, and then again at each write of the recovery. It also fails each file call of a run in turn,
+  reads included, and goes on working. test/real_kills.py sends real SIGKILLs to a replay and then
+  to its recovery.
+- That idle turns get to every page, and that the log is then released.
+- That damage is reported, and that one damaged page doesn't hold up the others.
+- The replay's waits, their median and the longest, on a clock that the tests move. Its list of
+  acknowledged answers and the fingerprint are only tested too.
