@@ -70,8 +70,9 @@ is a folder with three kinds of file.
   commit, idle turn and checkpoint, and changes no file.
 
 **Formats**
-- A page or a record that was encoded decodes to the same one. A page is written to its own slot
-  and read from the slot that's asked for, and a commit is written at the log's end.
+- A page, or a record of version 1 or later, decodes to what was encoded. A page is written to its
+  own slot and read from the slot that's asked for, and a commit is encoded for the log's end. That
+  a record is written to and read from the right log file is only tested.
 - Given the bytes from a commit's start, the scan finds all of its records if it's whole, and
   refuses it if it's cut short.
 

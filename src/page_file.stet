@@ -42,8 +42,12 @@ pub fn PageFile.read(self, number: PageNumber, wanted: PageCopy) -> Page {
   claim if succeeds { result.number == number and result.version == wanted.version }
   claim if wanted.version == 0 { succeeds and result.body.all(byte => byte == 0) }
 
-  // Any other version is what the slot holds.
+  // It reads just that slot, and returns what the slot holds.
   claim never uses files except [io.File.read_at]
+  claim before io.File.read_at(_, at, into) {
+    at == position_of(number, wanted.slot) and into.size == stored_size
+  }
+
   claim every file: List<u8> {
     at = position_of(number, wanted.slot)
     if succeeds and wanted.version > 0 and io.holds(@file.name, file) {
