@@ -190,3 +190,36 @@ test "work goes on after any one call fails, even a read, and nothing is lost" {
     expect delay < 999
   }
 }
+
+fn one_byte_each(number: Number, count: Size) -> List<Change> {
+  List.filled_by(count, offset => Change { page: number, offset, bytes: [1] })
+}
+
+test "the end of a torn commit stays dropped, though a power cut brings its log file back" {
+  last_page = each(2, 1)
+  for first_seed in 0..16 {
+    for second_seed in 0..32 {
+      io.remove_tree("db")
+      store.create("db", 3)
+      var db = store.open("db")
+      db.commit(one_byte_each(0, 1))
+      db.checkpoint()
+
+      // The power fails before this is synced. It takes three sectors, and any of them may be lost.
+      Disk.power_loss_after = 1
+      expect db.commit(one_byte_each(1, 40) + one_byte_each(last_page, 1)) fails io.Error { .. }
+      _ = take db
+      Disk.restart(first_seed)
+
+      // This brings the log's end to just where the torn commit's last record was.
+      db = store.open("db")
+      db.commit(one_byte_each(0, 40))
+      before = List.filled_by(3, number => db.read(number).version)
+      db.close()
+      Disk.restart(second_seed)
+
+      db = store.open("db")
+      expect List.filled_by(3, number => db.read(number).version) == before
+    }
+  }
+}
