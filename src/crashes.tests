@@ -70,7 +70,14 @@ type Fault = kill | power_cut | failed_change | failed_sync
 
 // Opens the store, and takes the steps until the fault comes, after `delay` changes to the disk.
 // Returns false if the steps ran out first, and the fault came after them.
-fn Model.run(edit self, steps: [Step], fault: Fault, delay: Int, seed: Int) -> Bool {
+fn Model.run(
+  edit self,
+  steps: [Step],
+  fault: Fault,
+  delay: Int,
+  seed: Int,
+  closes: Bool = false,
+) -> Bool {
   match fault {
     :power_cut => Disk.power_loss_after = delay
     :kill => Disk.failing_changes = [delay] + List.filled(20, 0)  // No cleanup gets through.
@@ -82,6 +89,7 @@ fn Model.run(edit self, steps: [Step], fault: Fault, delay: Int, seed: Int) -> B
   {
     var db = @restart()
     for step in steps { @take_step(edit db, step) }
+    if closes { db.close() }
   } catch io.Error(_) {
     was_cut_short = true
   }
@@ -108,12 +116,15 @@ fn Model.finish(edit self) {
 
 type Steps = List<Step> where it.size <= 10
 type Delay = Int where 0 <= it <= 40
-data Run { steps: Steps, fault: Fault, delay: Delay, seed: u8 }
+data Run { steps: Steps, fault: Fault, delay: Delay, seed: u8, closes: Bool }
 type Runs = List<Run> where it.size <= 6
 
 test "any work and any faults leave what a plain list and a full recovery hold" (runs: Runs) {
   var model = new_store()
-  for run in runs { _ = model.run(run.steps, run.fault, run.delay, run.seed) }
+  for run in runs {
+    _ = model.run(run.steps, run.fault, run.delay, run.seed, run.closes)
+  }
+
   model.finish()
 }
 

@@ -3,6 +3,7 @@
 import crc
 import io
 import ./checkpoint
+import ./wal { Extent }
 
 data Redo { page: Int, version: Int, offset: Int, bytes: List<u8> }
 
@@ -20,10 +21,12 @@ fn whole_log(folder: Path) -> List<u8> {
   log
 }
 
-fn committed(log: [u8], start: Int, salt: u32) -> List<Redo> {
-  var done = List<Redo>(), pending = List<Redo>(), at = start
+// Past what the checkpoint saw, a commit only counts if it's there from its first record.
+fn committed(log: [u8], seen: Extent, salt: u32) -> List<Redo> {
+  var done = List<Redo>(), pending = List<Redo>(), at = seen.start
   while log.le16(at + 26) is some(size) and log.slice(at, at + 29 + size) is some(record) {
     if record.load_le32(0) != crc.crc32c(salt ^ u32(at), record[4..]) { break }
+    if at >= seen.end and Int(record.load_le64(4)) < seen.end { break }
     pending.push(Redo {
       page: record.load_le32(12),
       version: Int(record.load_le64(16)),
@@ -48,7 +51,7 @@ pub fn contents(folder: Path) -> List<List<u8>> {
     bodies.push(if safe.version == 0 { List.filled(4080, u8(0)) } else { file[at + 16..at + 4096] })
   }
 
-  for redo in committed(whole_log(folder), saved.log.start, saved.salt) {
+  for redo in committed(whole_log(folder), saved.log, saved.salt) {
     if redo.version <= saved.copies[redo.page].version { continue }
     for i, byte in redo.bytes { bodies[redo.page][redo.offset + i] = byte }
   }

@@ -133,3 +133,44 @@ test "a log that was released whole goes on from where it ended" {
   wal.append([numbered(4)])
   expect versions(known) == [4]
 }
+
+fn Wal.append_versions(edit self, first: Size, count: Size) -> List<Size> {
+  added: List<Size> = List.filled_by(count, index => first + index)
+  @append(added.map(version => numbered(version)))
+  added
+}
+
+fn has_bit(bits: Int, index: Int) -> Bool { (bits >> index) & 1 == 1 }
+
+test "a scan finds just the whole commits, whatever was torn and whichever files come back" {
+  var wal = with_commits(1), whole: List<Size> = [1]
+  known = Extent { start: 0, end: each(0, commit_size) }
+
+  // A power cut garbles any of the next commit's records.
+  garbled = each(0..16)
+  in_doubt = wal.append_versions(10, 4)
+  if garbled == 0 { whole += in_doubt }
+  for index in 0..4 {
+    if has_bit(garbled, index) { Fs.files[segment(0)][(1 + index) * commit_size] ^= 1 }
+  }
+
+  wal = reopen(known)
+  whole += wal.append_versions(20, each(1..=4))
+  expect versions(known) == whole
+
+  // All of the log is released, and a second cut undoes any of the removals.
+  wal = reopen(known)
+  files = io.list_names(".").map(name => (copy name, copy Fs.files[name]))
+  wal.close_segment()
+  wal.release_before(wal.end)
+  back = each(0..1 << files.size)
+  for index, (name, bytes) in files {
+    if has_bit(back, index) { Fs.files[name] = bytes }
+  }
+
+  released = Extent { start: wal.end, end: wal.end }
+  expect versions(released) == []
+  wal = reopen(released)
+  last = wal.append_versions(30, 1)
+  expect versions(released) == last
+}
