@@ -166,6 +166,9 @@ pub fn scan_commit(bytes: [u8], salt: u32, position: Size, edit found: List<Summ
   }
 }
 
+// `bytes` begins with an intact record, which was written at this position.
+pub fn is_first_in_commit(bytes: [u8], position: Size) -> Bool { bytes.le64(4) == u64(position) }
+
 // `bytes` begins with a commit that isn't whole. A commit is only written once the one before it is
 // safe, so a record of a later one shows that this is damage, and not a write that was cut off.
 pub fn has_later_commit(bytes: [u8], salt: u32, position: Size) -> Bool {

@@ -60,6 +60,9 @@ pub fn open(
         break
       }
 
+      // A released segment that has come back may have the end of a torn commit just here.
+      if position >= known.end and not record.is_first_in_commit(rest, position) { break }
+
       for summary in summaries { found(summary) }
       last_commit.clear()
       last_commit.extend(rest[..size])
@@ -155,7 +158,7 @@ pub fn Wal.release_before(edit self, position: Size) {
     if (@starts.get(1) else @end) > position or (@starts.size == 1 and @tail is not none) { break }
     _ = @readers.swap_remove(start)
 
-    // If a power cut brings it back, the next scan skips it.
+    // If a power cut brings it back, the next scan takes nothing from it.
     io.remove(segment_path(@folder, start), durable: false)
     _ = @starts.remove(0)
   }
