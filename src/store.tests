@@ -290,3 +290,11 @@ test "a commit stops the store if the sync that limits unsynced writes fails" {
   var again = open("db")
   expect again.text(0) == "b"
 }
+
+test "idle turns come back to a page that they once failed to read" {
+  killed_store()
+  var store = open("db", tiny)
+  Disk.read_at.answer_next(:failed(:busy))
+  expect store.idle_turn() fails io.Error { reason: :busy, .. }
+  expect store.turns(9).has(:repaired(0)) and store.backlog() == 0
+}
