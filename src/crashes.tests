@@ -234,3 +234,36 @@ test "the end of a torn commit stays dropped, though a power cut brings its log 
     }
   }
 }
+
+// Takes idle turns until there's nothing to do, whatever fails.
+fn work_while_idle(edit db: Store) {
+  for _ in 0..100 {
+    turn = db.idle_turn() catch io.Error(_) { continue }
+    if turn is :nothing_to_do { return }
+  }
+
+  panic("the idle turns never came to rest")
+}
+
+test "once the disk works again, idle turns repair every page and release the log" {
+  failures_in_a_row = each(1, 2, 9)
+  for delay in 0..1000 {
+    io.remove_tree("db")
+    var model = new_store()
+    _ = model.run(morning, :kill, 1000, 0)
+    var db = store.open("db", tuning)
+
+    Disk.failing_calls = [delay] + List.filled(failures_in_a_row - 1, 0)
+    work_while_idle(edit db) catch Refusal.stopped {}
+    was_fault_met = Disk.failing_calls.size < failures_in_a_row
+    Disk.failing_calls = []
+    if not is_stopped(edit db) {
+      work_while_idle(edit db)
+      expect db.backlog() == 0
+      expect io.list_names("db").count(name => name.starts_with("log-")) == 1
+    }
+
+    if not was_fault_met { break }
+    expect delay < 999
+  }
+}
