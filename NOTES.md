@@ -29,6 +29,8 @@
   refuses everything until it's opened again.
 - A damaged page is refused, and keeps its records, while other pages are served and repaired. Idle
   turns try it once in each run. A damaged checkpoint or log stops the store from opening.
+- If the disk fails to read a page or its records, idle turns go on with the other pages. They try
+  it again after each turn that finds nothing else to do.
 - Until a checkpoint has seen them, damage to the very last commit, or the loss of the log's end,
   can't be told from a write that was cut off. The store opens without those commits.
 - A replay's wait runs from the request's arrival to its answer. It's real time, and includes any

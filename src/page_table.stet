@@ -21,11 +21,12 @@ pub fn Entry.is_behind(self) -> Bool {
 pub fn Entry.spare_slot(self) -> Slot { @saved.slot.other() }
 
 // `backlog` counts the pages that are behind. `queue` has them in the order that they fell behind,
-// along with some that have been repaired since.
+// along with some that have been repaired since. `put_off` has those that wait for the next round.
 pub type PageTable {
   pub readonly entries: List<Entry>,
   pub readonly backlog: Size = 0,
   queue: Deque<PageNumber> = Deque(),
+  put_off: Deque<PageNumber> = Deque(),
 }
   claim @backlog == @entries.count(entry => entry.missing.size > 0)
   claim every entry in @entries {
@@ -89,6 +90,13 @@ pub fn PageTable.next_to_repair(edit self) -> PageNumber? {
   }
 
   none
+}
+
+// Has the page offered again in the next round.
+pub fn PageTable.try_later(edit self, number: PageNumber) { @put_off.push_back(number) }
+
+pub fn PageTable.start_next_round(edit self) {
+  while @put_off.pop_front() is some(number) { @queue.push_back(number) }
 }
 
 pub spec fn PageTable.needs_nothing_before(self, position: Int) -> Bool {

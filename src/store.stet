@@ -415,8 +415,9 @@ spec fn are_right_pages(
 
 pub type Turn = repaired(PageNumber) | checkpointed | nothing_to_do
 
-// Does one piece of background work. Call it whenever no request is waiting. If it fails because a
-// page is damaged, that page stays behind and keeps its records, and the next turn goes on.
+// Does one piece of background work. Call it whenever no request is waiting. If it can't repair a
+// page, it fails, that page stays behind and keeps its records, and the next turn goes on. A read
+// error may pass, so that page is tried again, but only after a turn has found nothing else to do.
 pub fn Store.idle_turn(edit self) -> Turn {
   claim keeps_commits(old @table, @table)
 
@@ -432,11 +433,18 @@ pub fn Store.idle_turn(edit self) -> Turn {
   Work { log_bytes, repairs } = @since_checkpoint
   if log_bytes < @tuning.checkpoint_bytes and repairs < @tuning.checkpoint_repairs {
     if @table.next_to_repair() is some(number) {
-      _ = @read(number)
+      _ = @read(number) catch io.Error(e) {
+        @table.try_later(number)
+        fail e
+      }
+
       return :repaired(number)
     }
 
-    if repairs == 0 { return :nothing_to_do }
+    if repairs == 0 {
+      @table.start_next_round()
+      return :nothing_to_do
+    }
   }
 
   @checkpoint()

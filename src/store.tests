@@ -298,3 +298,21 @@ test "idle turns come back to a page that they once failed to read" {
   expect store.idle_turn() fails io.Error { reason: :busy, .. }
   expect store.turns(9).has(:repaired(0)) and store.backlog() == 0
 }
+
+test "a page that stays unreadable is tried once in each round, after the others are saved" {
+  killed_store()
+  var store = open("db", tiny)
+  Fs.denied = ["db/log-00000000000000000"]
+  expect store.idle_turn() fails io.Error { reason: :denied, .. }
+  expect store.idle_turn() fails io.Error { reason: :denied, .. }
+  expect store.turns(3) == [:repaired(2), :checkpointed, :nothing_to_do]
+
+  for _ in 0..2 {
+    expect store.idle_turn() fails io.Error { reason: :denied, .. }
+  }
+
+  expect store.idle_turn() == :nothing_to_do
+
+  Fs.denied = []
+  expect store.turns(4) == [:repaired(0), :repaired(1), :checkpointed, :nothing_to_do]
+}
