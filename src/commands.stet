@@ -1,9 +1,8 @@
 // The commands that work on a store that's already there.
 import crc
 import io
-import ./damage { Damaged }
 import ./page { PageNumber }
-import ./store { Store }
+import ./store { Refusal, Store }
 import ./traffic
 
 pub fn status(folder: Path) {
@@ -25,13 +24,15 @@ pub Unrepaired is Shown {
   fn text(self) -> LogLine { "the recovery is incomplete, with a backlog of {@pages}" }
 }
 
-// Works in idle turns, so a kill loses little of its work, and one damaged page doesn't stop it.
+// Works in idle turns, so a kill loses little of its work, and it goes on past a page that's
+// damaged or can't be read.
 pub fn recover(folder: Path) {
   var db = store.open(folder)
   backlog = db.backlog()
   loop {
-    turn = db.idle_turn() catch Damaged(damage) {
-      io.print_error("pagestore: {damage}")
+    turn = db.idle_turn() catch e {
+      if e is Refusal(refusal) { fail refusal }
+      io.print_error("pagestore: {e}")
       continue
     }
 

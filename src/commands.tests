@@ -61,3 +61,10 @@ test "whichever reads of pages or records fail, recovery saves every other page'
 
   expect runs_checked > 0 or faults > 1
 }
+
+test "recovery ends at a failed write" {
+  killed_store()
+  store.open("db").close()  // The next restart writes nothing.
+  Disk.write_at.answer_next(:failed(:full))
+  expect recover("db") fails Refusal.stopped
+}
