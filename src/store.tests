@@ -316,3 +316,27 @@ test "a page that stays unreadable is tried once in each round, after the others
   Fs.denied = []
   expect store.turns(4) == [:repaired(0), :repaired(1), :checkpointed, :nothing_to_do]
 }
+
+// Recovers a store whose pages are all behind, and returns how much its checkpoints wrote.
+fn checkpoint_bytes_to_recover(page_count: PageCount, tuning: Tuning) -> Int {
+  io.remove_tree("db")
+  create("db", page_count)
+  open("db").commit(List.filled_by(page_count, number => put(number, 0, "a")))
+
+  var store = open("db", tuning), written = 0
+  loop {
+    match store.idle_turn() {
+      :repaired(_) => {}
+      :checkpointed => written += Fs.files["db/checkpoint"].size
+      :nothing_to_do => break
+    }
+  }
+
+  expect store.backlog() == 0
+  written
+}
+
+test "twice the pages take about twice the checkpoint bytes to recover" {
+  set_time_limit(120s)
+  expect checkpoint_bytes_to_recover(1024, tiny) < 3 * checkpoint_bytes_to_recover(512, tiny)
+}
