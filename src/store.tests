@@ -317,12 +317,14 @@ test "a page that stays unreadable is tried once in each round, after the others
   expect store.turns(4) == [:repaired(0), :repaired(1), :checkpointed, :nothing_to_do]
 }
 
-// Recovers a store whose pages are all behind, and returns how much its checkpoints wrote.
-fn checkpoint_bytes_to_recover(page_count: PageCount, tuning: Tuning) -> Int {
+fn killed_with_all_behind(page_count: PageCount) {
   io.remove_tree("db")
   create("db", page_count)
   open("db").commit(List.filled_by(page_count, number => put(number, 0, "a")))
+}
 
+fn checkpoint_bytes_to_recover(page_count: PageCount, tuning: Tuning) -> Int {
+  killed_with_all_behind(page_count)
   var store = open("db", tuning), written = 0
   loop {
     match store.idle_turn() {
@@ -339,4 +341,20 @@ fn checkpoint_bytes_to_recover(page_count: PageCount, tuning: Tuning) -> Int {
 test "twice the pages take about twice the checkpoint bytes to recover" {
   set_time_limit(120s)
   expect checkpoint_bytes_to_recover(1024, tiny) < 3 * checkpoint_bytes_to_recover(512, tiny)
+}
+
+test "a recovery's checkpoints write less than its repairs do, whatever the size and the tuning" {
+  set_time_limit(120s)
+  page_count = each(1, 255, 256, 257, 3000)
+  tuning = Tuning { checkpoint_repairs: each(1, 7, 256) }
+  expect checkpoint_bytes_to_recover(page_count, tuning) < page_count * page.stored_size
+}
+
+test "a kill undoes less than a hundredth of a large store's repairs" {
+  killed_with_all_behind(1000)
+  var store = open("db", tiny)
+  _ = store.turns(each(500..510))
+  backlog = store.backlog()
+  _ = take store
+  expect open("db").backlog() - backlog < 10
 }
