@@ -21,8 +21,9 @@
 - One process has a store open at a time, and another is refused at once. Requests and idle turns
   run one at a time, so a request that arrives during a turn waits for it.
 - Idle turns repair first the page that has been behind the longest. They make a checkpoint after
-  256 repairs, after 4 MB of new log, and when the repairs are done. With no idle turns, the log
-  grows until the store is closed.
+  256 repairs, or after repairing a 256th of the pages if that's more. They also make one after 4 MB
+  of new log, and when the repairs are done. With no idle turns, the log grows until the store is
+  closed.
 - A kill undoes the repairs since the last checkpoint, so the backlog can go up. Closing a store
   saves its repairs, and leaves the rest of the backlog for the next run.
 - After a failed write or sync, or a failed read of a copy that no checkpoint has saved, the store

@@ -19,6 +19,10 @@ pub data Tuning {
   checkpoint_repairs: Positive = 256,    // or this many repairs, so that a kill undoes few
 }
 
+// A checkpoint lists every page, so a large store makes more repairs between them than its tuning
+// says. Otherwise the work of a recovery would grow with the square of the store's size.
+const max_checkpoints_per_recovery = 256
+
 pub type Refusal = folder_not_empty | in_use | no_such_page(Int) | stopped
 
 pub Refusal is Shown {
@@ -413,6 +417,10 @@ spec fn are_right_pages(
   }
 }
 
+fn Store.repairs_per_checkpoint(self) -> Int {
+  max(@tuning.checkpoint_repairs, @page_count().ceil_div(max_checkpoints_per_recovery))
+}
+
 pub type Turn = repaired(PageNumber) | checkpointed | nothing_to_do
 
 // Does one piece of background work. Call it whenever no request is waiting. If it can't repair a
@@ -431,7 +439,7 @@ pub fn Store.idle_turn(edit self) -> Turn {
   if @is_stopped { fail Refusal.stopped }
 
   Work { log_bytes, repairs } = @since_checkpoint
-  if log_bytes < @tuning.checkpoint_bytes and repairs < @tuning.checkpoint_repairs {
+  if log_bytes < @tuning.checkpoint_bytes and repairs < @repairs_per_checkpoint() {
     if @table.next_to_repair() is some(number) {
       _ = @read(number) catch io.Error(e) {
         @table.try_later(number)
