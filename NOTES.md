@@ -1,6 +1,16 @@
 # Notes
 
 ## Open questions
+- **Should a restart notice that the log's end is gone?** Until a checkpoint has seen them, damage
+  to the very last commit, or the loss of the log's end, can't be told from a write that was cut
+  off. The store opens without those commits, even a whole log file of them, and gives no warning.
+  To notice, it would have to save the log's end elsewhere, at a second sync for each commit.
+- **Should files from different stores or backups be refused?** The folder is taken to be copied or
+  restored only as a whole. With an older checkpoint put back after its log was released, or with
+  another store's page file, reads can give wrong answers with no warning. Marking each page with
+  its store would catch the second, but changes the format.
+- **May a damaged page be given up?** There's no way to, so it stays refused. If it's behind, it
+  also keeps all of the log from its oldest missing change, and the log grows without limit.
 - **Is a commit that was cut off by a kill committed?** The spec doesn't say. It's kept whole if all
   of it reached the log, and otherwise dropped whole. Once a restart has shown it, it stays.
 - **What is a kill, in the replay?** The command drops the open store with all that it holds in
@@ -32,8 +42,8 @@
   turns try it once in each run. A damaged checkpoint or log stops the store from opening.
 - If the disk fails to read a page or its records, idle turns go on with the other pages. They try
   it again after each turn that finds nothing else to do.
-- Until a checkpoint has seen them, damage to the very last commit, or the loss of the log's end,
-  can't be told from a write that was cut off. The store opens without those commits.
+- A kill while a log file is being created can leave a hidden file, of one commit's size, in the
+  store's folder. It's never read, and may stay until it's removed by hand.
 - A replay's wait runs from the request's arrival to its answer. It's real time, and includes any
   restart, idle turn or earlier request that was in the way. The time between requests is skipped.
 - `status` repairs nothing, but like any restart it may copy the last commit to a new log file.

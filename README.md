@@ -54,10 +54,11 @@ is a folder with three kinds of file.
 - A commit succeeds only after the log has been given all of its changes, and has synced its write.
   None of its changes goes to the page file before that.
 
-**Nobody waits for other pages**
+**A request works only on its own pages**
 - Opening a store reads only the checkpoint and the log, and writes only to the log.
 - A read or a commit reads, writes and repairs only the pages that it names. An idle turn repairs
-  one page at most. The backlog is the exact number of pages that are behind.
+  one page at most. The backlog is the exact number of pages that are behind. No time limit is
+  proved, and a request that arrives during an idle turn waits for it.
 
 **The log outlasts the repairs**
 - The log is released only after the page file has been synced and then a checkpoint saved, and
@@ -74,7 +75,8 @@ is a folder with three kinds of file.
   own slot and read from the slot that's asked for, and a commit is encoded for the log's end. That
   a record is written to and read from the right log file is only tested.
 - Given the bytes from a commit's start, the scan finds all of its records if it's whole, and
-  refuses it if it's cut short.
+  refuses it if its end is missing. Refusing one that has lost its start or its middle is only
+  tested.
 
 **The replay** says that every room holds the acknowledged answers only after it has compared each
 room's sheet with its own list of them.
@@ -97,7 +99,9 @@ every page, with the answers that were acknowledged.
   run, and then again at each write of the recovery. It also fails each file call of a run in turn,
   reads included, and goes on working. test/real_kills.py sends real SIGKILLs to a replay and then
   to its recovery.
-- That idle turns get to every page, and that the log is then released.
-- That damage is reported, and that one damaged page doesn't hold up the others.
+- That idle turns get to every page, even after a read error, and that the log is then released.
+  That a recovery's checkpoints write less than its repairs do.
+- That damage is reported, and that a damaged or unreadable page doesn't hold up the others.
+  NOTES.md has the kinds of damage that go unnoticed.
 - The replay's waits, their median and the longest, on a clock that the tests move. Its list of
   acknowledged answers and the fingerprint are only tested too.
