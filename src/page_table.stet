@@ -83,7 +83,7 @@ pub fn PageTable.note_written(edit self, number: PageNumber, version: Size) {
 }
 
 // Returns the page that has been behind the longest, since that one holds on to the most log. Each
-// page is only offered once, so one that can't be repaired doesn't hold up the others.
+// page is offered once in a round, so one that can't be repaired doesn't hold up the others.
 pub fn PageTable.next_to_repair(edit self) -> PageNumber? {
   while @queue.pop_front() is some(number) {
     if @entries[number].is_behind() { return number }
