@@ -1,0 +1,75 @@
+#!/usr/bin/env python3
+"""Removes and swaps a store's real files, as a person might, and checks what each command says."""
+import os
+import shutil
+import subprocess
+from pathlib import Path
+
+PROGRAM = os.environ["PROGRAM"]
+COMMANDS = ["status db", "show db 0", "recover db"]
+FIRST_LOG, LAST_LOG = "log-00000000000000000", "log-00000000004200000"
+RECOVERED = "Repaired 50 pages.\nFingerprint: b06f40cb\n"
+db = Path("db")
+
+
+def run(command):
+    done = subprocess.run([PROGRAM, *command.split()], capture_output=True, text=True)
+    return done.returncode, done.stdout, done.stderr
+
+
+def output(command):
+    code, stdout, stderr = run(command)
+    assert (code, stderr) == (0, ""), (command, code, stderr)
+    return stdout
+
+
+def killed_store(folder="db", plan="--rooms 50 --earlier 200000 --requests 0"):
+    shutil.rmtree(folder, ignore_errors=True)
+    return output(f"replay {folder} {plan} --kills 0 --leave-killed")
+
+
+def files():
+    return {path.name: path.read_bytes() for path in db.iterdir()}
+
+
+def expect_refused(word):
+    before = files()
+    for command in COMMANDS:
+        code, stdout, stderr = run(command)
+        assert (code, stdout) == (1, "") and word in stderr, (command, code, stdout, stderr)
+        assert files() == before
+
+
+def sound_stores():
+    assert killed_store() == (
+        "Saved 200,000 earlier answers from 50 rooms.\n"
+        "request  what                                 replayed    wait ms  backlog    log bytes\n"
+    )
+    assert output("status db") == "50 of 50 pages behind, and 6,000,000 bytes of log kept\n"
+    assert output("recover db") == RECOVERED
+    assert output("status db") == "0 of 50 pages behind, and 0 bytes of log kept\n"
+
+    killed_store(plan="--rooms 3 --earlier 0 --requests 0")
+    assert output("recover db") == "Repaired 0 pages.\nFingerprint: 6ef9dd7f\n"
+
+
+def removed_log_files():
+    for names in [[LAST_LOG], [FIRST_LOG], [FIRST_LOG, LAST_LOG]]:
+        killed_store()
+        for name in names:
+            os.rename(db / name, name)
+        expect_refused("log")
+        for name in names:
+            os.rename(name, db / name)
+        assert output("recover db") == RECOVERED
+
+
+def emptied_log_file():
+    killed_store()
+    (db / LAST_LOG).write_bytes(b"")
+    expect_refused("log")
+
+
+sound_stores()
+removed_log_files()
+emptied_log_file()
