@@ -9,24 +9,24 @@ with Fs, Disk, FileInfo, FileControl = FakeDisk.new()
 
 const tuning = Tuning { segment_bytes: 1500, checkpoint_bytes: 2000, checkpoint_repairs: 2 }
 
-type Number = Int where 0 <= it < 3
+pub type Number = Int where 0 <= it < 3
 
 // These overlap, and the larger ones cross the disk's sectors and blocks, so that they can be torn.
-table Span | offset: Int | size: Int {
-  first    | 0           | 1
-  last     | 4079        | 1
-  middle   | 400         | 700
-  whole    | 0           | 4080
-  empty    | 4080        | 0
+pub table Span | offset: Int | size: Int {
+  first        | 0           | 1
+  last         | 4079        | 1
+  middle       | 400         | 700
+  whole        | 0           | 4080
+  empty        | 4080        | 0
 }
 
-type Edits = List<(Number, Span)> where it.size <= 3
-type Step = commit(Edits) | read(Number) | idle | checkpoint
+pub type Edits = List<(Number, Span)> where it.size <= 3
+pub type Step = commit(Edits) | read(Number) | idle | checkpoint
 
 // `in_doubt` is what the pages hold if the commit that was under way took effect.
-data Model { pages: List<List<u8>>, in_doubt: List<List<u8>>? = none, edits: Int = 0 }
+pub data Model { pages: List<List<u8>>, in_doubt: List<List<u8>>? = none, edits: Int = 0 }
 
-fn new_store() -> Model {
+pub fn new_store() -> Model {
   store.create("db", 3)
   Disk.garbles_torn_writes = true
   Model { pages: List.filled(3, List.filled(4080, u8(0))) }
@@ -66,11 +66,11 @@ fn Model.restart(edit self) -> Store {
 }
 
 // How a run ends. A failed write or sync leaves the machine up, with its cache.
-type Fault = kill | power_cut | failed_change | failed_sync
+pub type Fault = kill | power_cut | failed_change | failed_sync
 
 // Opens the store, and takes the steps until the fault comes, after `delay` changes to the disk.
 // Returns false if the steps ran out first, and the fault came after them.
-fn Model.run(
+pub fn Model.run(
   edit self,
   steps: [Step],
   fault: Fault,
@@ -114,10 +114,10 @@ fn Model.finish(edit self) {
   expect full_recovery.contents("db") == @pages
 }
 
-type Steps = List<Step> where it.size <= 10
-type Delay = Int where 0 <= it <= 40
-data Run { steps: Steps, fault: Fault, delay: Delay, seed: u8, closes: Bool }
-type Runs = List<Run> where it.size <= 6
+pub type Steps = List<Step> where it.size <= 10
+pub type Delay = Int where 0 <= it <= 40
+pub data Run { steps: Steps, fault: Fault, delay: Delay, seed: u8, closes: Bool }
+pub type Runs = List<Run> where it.size <= 6
 
 test "any work and any faults leave what a plain list and a full recovery hold" (runs: Runs) {
   var model = new_store()
@@ -128,7 +128,7 @@ test "any work and any faults leave what a plain list and a full recovery hold" 
   model.finish()
 }
 
-const morning: List<Step> = [
+pub const morning: List<Step> = [
   :commit([(0, :middle), (1, :first)]),
   :checkpoint,
   :commit([(2, :middle), (0, :first)]),
