@@ -1,10 +1,6 @@
 # Notes
 
 ## Open questions
-- **Should a restart notice that the log's end is gone?** Until a checkpoint has seen them, damage
-  to the very last commit, or the loss of the log's end, can't be told from a write that was cut
-  off. The store opens without those commits, even a whole log file of them, and gives no warning.
-  To notice, it would have to save the log's end elsewhere, at a second sync for each commit.
 - **Should files from different stores or backups be refused?** The folder is taken to be copied or
   restored only as a whole. With an older checkpoint put back after its log was released, or with
   another store's page file, reads can give wrong answers with no warning. Marking each page with

@@ -34,9 +34,11 @@ It exits with 1 if the store or the disk fails, and with 2 for a wrong command l
 ## How it works
 
 The engine is src/store.stet: `create`, `open`, `read`, `commit`, `idle_turn` and `close`. A store
-is a folder with three kinds of file.
+is a folder with four kinds of file.
 
 - `log-…` holds the changes. A commit is synced there before any page is written.
+- `bookmark` names the last log file, so that its loss is noticed. It's saved when a log file is
+  started, and before the last one is removed.
 - `pages` has two slots for each page. New copies go to the spare one, so a torn write can't harm
   the safe one.
 - `checkpoint` names each page's safe copy, and where the scan starts. That's never after a change

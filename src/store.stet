@@ -132,9 +132,11 @@ pub fn create(folder: Path, page_count: PageCount) {
   _lock = lock(folder)
   if not io.list_names(folder).is_empty() { fail Refusal.folder_not_empty }
 
+  salt = u32(Random.below(1 << 32))
   page_file.create(folder, page_count)
+  wal.create(folder, salt)
   copies = List.filled(page_count, PageCopy {})
-  checkpoint.save(folder, Checkpoint { salt: u32(Random.below(1 << 32)), log: Extent {}, copies })
+  checkpoint.save(folder, Checkpoint { salt, log: Extent {}, copies })
 }
 
 // Reads the checkpoint and scans the log, but reads no page.
@@ -151,10 +153,10 @@ pub fn open(folder: Path, tuning: Tuning = Tuning {}) -> Store {
     io.save,
   ]
   claim before io.read(path) {
-    path == checkpoint.path_in(folder) or wal.is_segment(folder, path)
+    path == checkpoint.path_in(folder) or wal.is_log_file(folder, path)
   }
 
-  claim before io.save(path) { wal.is_segment(folder, path) }
+  claim before io.save(path) { wal.is_log_file(folder, path) }
 
   // The safe copies are the ones that the checkpoint names.
   claim if succeeds {

@@ -178,7 +178,7 @@ test "one page that's behind keeps its records, through checkpoints and a second
   expect again.backlog() == 1 and again.text(1) == "c"
   expect again.log_bytes() == 721  // The repair isn't safe yet.
   again.close()
-  expect io.list_names("db") == ["checkpoint", "pages"]
+  expect io.list_names("db") == ["bookmark", "checkpoint", "pages"]
 }
 
 test "a damaged page is refused and keeps its records, while the rest are repaired" {

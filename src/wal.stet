@@ -1,6 +1,7 @@
 // The write-ahead log, kept as segment files that are named by the position of their first byte.
 // A segment is created whole, with its first commit in it, and gives way where the next one starts.
 import io
+import ./bookmark
 import ./damage { Damaged }
 import ./record { Place, Record, Summary }
 
@@ -23,8 +24,8 @@ pub type Wal {
 
 fn segment_path(folder: Path, start: Size) -> Path { "{folder}/log-{start.zero_pad(17)}" }
 
-pub spec fn is_segment(folder: Path, path: Path) -> Bool {
-  any start: Size { path == segment_path(folder, start) }
+pub spec fn is_log_file(folder: Path, path: Path) -> Bool {
+  path == bookmark.path_in(folder) or any start: Size { path == segment_path(folder, start) }
 }
 
 fn start_in_name(name: Str) -> Size? {
@@ -33,8 +34,12 @@ fn start_in_name(name: Str) -> Size? {
   Size.of(try digits.parse_digits(10))
 }
 
+// Starts an empty log.
+pub fn create(folder: Path, salt: u32) { bookmark.save(folder, salt, :all_released) }
+
 // Scans the log from `known.start`, and passes each record of each whole commit to `found`, in
-// order. `known` is the part that a checkpoint saw, so it has to be there.
+// order. `known` is the part that a checkpoint saw, so it has to be there. So does the segment
+// that the bookmark names.
 pub fn open(
   folder: Path,
   salt: u32,
@@ -43,6 +48,9 @@ pub fn open(
   found: fn(Summary) fails Damaged,
 ) -> Wal {
   starts = io.list_names(folder).filter_map(name => start_in_name(name))
+  marked = bookmark.load(folder, salt)
+  if marked is :last_segment(start) and not starts.has(start) { fail Damaged.log(start) }
+
   var position = known.start, last_commit = List<u8>(), summaries = List<Summary>()
   for index, start in starts {
     next = starts.get(index + 1)
@@ -82,6 +90,7 @@ pub fn open(
 fn Wal.start_segment(edit self, start: Size, commit: [u8]) {
   path = segment_path(@folder, start)
   io.save(path, commit)
+  bookmark.save(@folder, @salt, :last_segment(start))
   if @starts.last() != start { @starts.push(start) }
   @tail = io.open_to_write(path, create: false)
 }
@@ -90,12 +99,25 @@ fn Wal.start_segment(edit self, start: Size, commit: [u8]) {
 pub fn Wal.append(edit self, records: [Record]) {
   require not records.is_empty()
   claim if succeeds {
-    io.File.write_at returned _ or io.save(durable: true) returned _
+    io.File.write_at returned _
+      or io.save(segment_path(old @folder, old @end), durable: true) returned _
   }
 
   claim if succeeds {
     after io.File.write_at returned _ { io.File.sync returned _ }
   }
+
+  // A new segment is bookmarked once it's safe, and before its commit is acknowledged.
+  claim before bookmark.save(_, _, marked) {
+    marked == :last_segment(old @end)
+      and io.save(segment_path(old @folder, old @end), durable: true) returned _
+  }
+
+  claim if succeeds { io.save never called or bookmark.save returned _ }
+
+  // Any other commit takes one sync.
+  claim io.File.sync.calls.size <= 1
+  claim io.save never called or io.File.write_at never called
 
   // It writes just these records, at the log's end.
   claim never uses files except [io.File.write_at, io.File.sync, io.save, io.open_to_write]
@@ -105,8 +127,9 @@ pub fn Wal.append(edit self, records: [Record]) {
   }
 
   claim before io.save(path, commit) {
-    path == segment_path(old @folder, old @end)
-      and record.starts_with_commit(commit, records, old @salt, old @end)
+    path == bookmark.path_in(old @folder)
+      or (path == segment_path(old @folder, old @end)
+        and record.starts_with_commit(commit, records, old @salt, old @end))
   }
 
   commit = record.encode_commit(records, @salt, @end)
@@ -144,7 +167,7 @@ pub fn Wal.release_before(edit self, position: Size) {
     if (old self).keeps(at) { @keeps(at) }
   }
 
-  claim never uses files except [io.remove]
+  claim never uses files except [io.remove, bookmark.save]
 
   // A file is only removed if its segment ends at or before the position.
   claim before io.remove(path) {
@@ -156,6 +179,7 @@ pub fn Wal.release_before(edit self, position: Size) {
 
   while @starts.first() is some(start) {
     if (@starts.get(1) else @end) > position or (@starts.size == 1 and @tail is not none) { break }
+    if @starts.size == 1 { bookmark.save(@folder, @salt, :all_released) }
     _ = @readers.swap_remove(start)
 
     // If a power cut brings it back, the next scan takes nothing from it.

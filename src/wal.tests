@@ -16,6 +16,7 @@ fn reopen(known: Extent = Extent {}) -> Wal {
 }
 
 fn with_commits(count: Size) -> Wal {
+  create(".", 1)
   var wal = reopen()
   for version in 1..=count { wal.append([numbered(version)]) }
   wal
@@ -79,7 +80,7 @@ test "a file that isn't named as a segment is left alone" {
   var wal = reopen()
   wal.close_segment()
   wal.release_before(wal.end)
-  expect io.list_names(".") == [name]
+  expect io.list_names(".") == ["bookmark", name]
 }
 
 test "a torn last commit is dropped, and the log goes on" {
@@ -160,7 +161,7 @@ test "a scan finds just the whole commits, whatever was torn and whichever files
 
   // All of the log is released, and a second cut undoes any of the removals.
   wal = reopen(known)
-  files = io.list_names(".").map(name => (copy name, copy Fs.files[name]))
+  files = wal.starts.map(start => segment(start)).map(name => (copy name, copy Fs.files[name]))
   wal.close_segment()
   wal.release_before(wal.end)
   back = each(0..1 << files.size)

@@ -11,4 +11,4 @@ test "$(grep '^Fingerprint: ' lazy.out)" = "$(grep '^Fingerprint: ' full.out)"
 grep -q '^Fingerprint: ' lazy.out
 
 # No log is left once every page is repaired.
-test "$(ls lazy | tr '\n' ' ')" = 'checkpoint pages '
+test "$(ls lazy | tr '\n' ' ')" = 'bookmark checkpoint pages '
