@@ -70,6 +70,19 @@ def emptied_log_file():
     expect_refused("log")
 
 
+def older_checkpoint():
+    killed_store()
+    shutil.copy(db / "checkpoint", "older")
+    assert output("recover db") == RECOVERED
+    sheet = output("show db 0")
+    os.rename(db / "checkpoint", "right")
+    os.rename("older", db / "checkpoint")
+    expect_refused("checkpoint")
+    os.rename("right", db / "checkpoint")
+    assert output("show db 0") == sheet
+
+
 sound_stores()
 removed_log_files()
 emptied_log_file()
+older_checkpoint()
