@@ -1,8 +1,10 @@
 // Whatever a store has been through, a file that's removed or replaced never gives a wrong page.
 import io
 import system { FakeDisk }
-import ./crashes { Fault, Model, Runs }
-import ./store
+import ./crashes { Fault, Model, Runs, Step }
+import ./damage { Damaged }
+import ./page { PageNumber }
+import ./store { Store }
 
 with Fs, Disk, FileInfo, FileControl = FakeDisk.new()
 
@@ -18,25 +20,41 @@ fn put(files: Files) {
   for name, bytes in files { io.save("db/{name}", bytes) }
 }
 
-// Returns false if the store is refused as it opens, which has to change no file.
-fn Model.opens_with(self, wrong: Files) -> Bool {
+// A store that's refused as it opens has to be left as it was. Otherwise each page has to be right,
+// or else be reported as damaged.
+type Outcome = refused | some_damaged | right
+
+fn Model.outcome_with(self, wrong: Files) -> Outcome {
   put(wrong)
   before = files()
   var db = store.open("db") catch _ {
     expect files() == before
-    return false
+    return :refused
   }
 
-  seen = List.filled_by(3, number => copy db.read(number).body[..])
-  expect seen == @pages or seen == @in_doubt
-  true
+  seen = List.filled_by(3, number => body_unless_damaged(edit db, number))
+  expect agrees(seen, @pages) or (@in_doubt is some(pages) and agrees(seen, pages))
+  if seen.has(none) { :some_damaged } else { :right }
+}
+
+fn body_unless_damaged(edit db: Store, number: PageNumber) -> List<u8>? {
+  contents = db.read(number) catch Damaged(_) { return none }
+  copy contents.body[..]
+}
+
+fn agrees(seen: [List<u8>?], pages: [List<u8>]) -> Bool {
+  every number, body in seen { body is none or body == pages[number] }
 }
 
 fn Model.try_removals(self) {
   sound = files()
-  for removed, _ in sound { _ = @opens_with(sound.filter((name, _) => name != removed)) }
-  _ = @opens_with(sound.filter((name, _) => not name.starts_with("log-")))
-  expect @opens_with(sound)
+  for removed, _ in sound {
+    expect @outcome_with(sound.filter((name, _) => name != removed)) is :refused | :right
+  }
+
+  without_log = sound.filter((name, _) => not name.starts_with("log-"))
+  expect @outcome_with(without_log) is :refused | :right
+  expect @outcome_with(sound) == :right
 }
 
 test "after any work and any faults, no removal of a file loses a commit" (runs: Runs) {
@@ -59,4 +77,45 @@ test "no removal loses a commit that follows a restart, wherever the run before 
     if not was_fault_met { break }
     expect delay < 999
   }
+}
+
+fn replaced(sound: Files, name: Str, bytes: [u8]) -> Files {
+  var wrong = sound
+  wrong[name] = bytes
+  wrong
+}
+
+// An older copy of the last log file is that file cut between two commits, which can't be noticed.
+fn Model.try_older_copies(self, backups: [Files]) {
+  sound = files()
+  last_log = sound.keys().last_where(name => name.starts_with("log-"))
+  for backup in backups {
+    for name, bytes in backup {
+      if name != last_log { _ = @outcome_with(replaced(sound, name, bytes)) }
+    }
+  }
+
+  expect @outcome_with(sound) == :right
+}
+
+test "after any work and any faults, no older copy of a file gives a wrong page" (runs: Runs) {
+  var model = crashes.new_store(), backups = List<Files>()
+  for run in runs {
+    backups.push(files())
+    _ = model.run(run.steps, run.fault, run.delay, run.seed, run.closes)
+  }
+
+  model.try_older_copies(backups)
+}
+
+test "no older copy of a file gives a wrong page, however much of the log has been released" {
+  var model = crashes.new_store(), backups = List<Files>()
+  for step in crashes.morning {
+    backups.push(files())
+    _ = model.run([step], :kill, 1000, 0)
+  }
+
+  reads = List.filled_by(each(0..=3), number => Step.read(number))
+  _ = model.run(reads, :kill, 1000, 0, closes: true)
+  model.try_older_copies(backups)
 }
