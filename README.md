@@ -38,7 +38,8 @@ is a folder with four kinds of file.
 
 - `log-…` holds the changes. A commit is synced there before any page is written.
 - `bookmark` names the last log file, so that its loss is noticed. It's saved when a log file is
-  started, and before the last one is removed.
+  started. Before the last one is removed, it's given the log's end, so that an older checkpoint
+  can't pass for the latest.
 - `pages` has two slots for each page. New copies go to the spare one, so a torn write can't harm
   the safe one.
 - `checkpoint` names each page's safe copy, and where the scan starts. That's never after a change

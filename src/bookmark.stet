@@ -1,5 +1,5 @@
 // The file that says where the log ends. Without it, a log that has lost its last segment would
-// look like a shorter one.
+// look like a shorter one, and one that has been released would look as if it had never been.
 import bytes { Bytes }
 import crc
 import io
@@ -7,7 +7,7 @@ import ./damage { Damaged }
 
 // It's saved after a segment is created and before the last one is removed, so a crash can leave a
 // later segment than it names, but never fewer.
-pub type Bookmark = last_segment(start: Size) | all_released
+pub type Bookmark = last_segment(start: Size) | all_released(end: Size)
 
 Bookmark is Bytes { is_saved = true }
 

@@ -1,5 +1,5 @@
 // What the store fails with when a file doesn't hold what was saved in it. No crash can cause this.
-pub type Damaged = page(Int) | log(position: Int) | checkpoint | bookmark
+pub type Damaged = page(Int) | log(position: Int) | checkpoint | older_checkpoint | bookmark
 
 pub Damaged is Shown {
   fn text(self) -> LogLine {
@@ -7,6 +7,7 @@ pub Damaged is Shown {
       :page(number) => "page {number} is damaged"
       :log(position) => "the log is damaged or missing at position {position}"
       :checkpoint => "the checkpoint is damaged"
+      :older_checkpoint => "the checkpoint is an older one, whose log has been released"
       :bookmark => "the log's bookmark is damaged, or is another store's"
     }
   }

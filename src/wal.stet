@@ -35,7 +35,7 @@ fn start_in_name(name: Str) -> Size? {
 }
 
 // Starts an empty log.
-pub fn create(folder: Path, salt: u32) { bookmark.save(folder, salt, :all_released) }
+pub fn create(folder: Path, salt: u32) { bookmark.save(folder, salt, :all_released(0)) }
 
 // Scans the log from `known.start`, and passes each record of each whole commit to `found`, in
 // order. `known` is the part that a checkpoint saw, so it has to be there. So does the segment
@@ -49,7 +49,10 @@ pub fn open(
 ) -> Wal {
   starts = io.list_names(folder).filter_map(name => start_in_name(name))
   marked = bookmark.load(folder, salt)
-  if marked is :last_segment(start) and not starts.has(start) { fail Damaged.log(start) }
+  match marked {
+    :last_segment(start) => if not starts.has(start) { fail Damaged.log(start) }
+    :all_released(end) => if known.start < end { fail Damaged.older_checkpoint }
+  }
 
   var position = known.start, last_commit = List<u8>(), summaries = List<Summary>()
   for index, start in starts {
@@ -169,6 +172,13 @@ pub fn Wal.release_before(edit self, position: Size) {
 
   claim never uses files except [io.remove, bookmark.save]
 
+  // The last one is only removed once the bookmark says how far the log had come.
+  claim before bookmark.save(_, _, marked) {
+    marked == :all_released(old @end) and old @end <= position
+  }
+
+  claim if succeeds and @starts.size == 0 and old @starts.size > 0 { bookmark.save returned _ }
+
   // A file is only removed if its segment ends at or before the position.
   claim before io.remove(path) {
     any index, start in old @starts {
@@ -179,7 +189,7 @@ pub fn Wal.release_before(edit self, position: Size) {
 
   while @starts.first() is some(start) {
     if (@starts.get(1) else @end) > position or (@starts.size == 1 and @tail is not none) { break }
-    if @starts.size == 1 { bookmark.save(@folder, @salt, :all_released) }
+    if @starts.size == 1 { bookmark.save(@folder, @salt, :all_released(@end)) }
     _ = @readers.swap_remove(start)
 
     // If a power cut brings it back, the next scan takes nothing from it.
