@@ -9,6 +9,9 @@ PROGRAM = os.environ["PROGRAM"]
 COMMANDS = ["status db", "show db 0", "recover db"]
 FIRST_LOG, LAST_LOG = "log-00000000000000000", "log-00000000004200000"
 RECOVERED = "Repaired 50 pages.\nFingerprint: b06f40cb\n"
+
+# Its checkpoint is partway through its one log file, and has no page behind.
+CHECKPOINTED = "--rooms 50 --earlier 1000 --requests 40 --gap 1m --kills 1"
 db = Path("db")
 
 
@@ -23,9 +26,9 @@ def output(command):
     return stdout
 
 
-def killed_store(folder="db", plan="--rooms 50 --earlier 200000 --requests 0"):
+def killed_store(folder="db", plan="--rooms 50 --earlier 200000 --requests 0 --kills 0"):
     shutil.rmtree(folder, ignore_errors=True)
-    return output(f"replay {folder} {plan} --kills 0 --leave-killed")
+    return output(f"replay {folder} {plan} --leave-killed")
 
 
 def files():
@@ -49,7 +52,7 @@ def sound_stores():
     assert output("recover db") == RECOVERED
     assert output("status db") == "0 of 50 pages behind, and 0 bytes of log kept\n"
 
-    killed_store(plan="--rooms 3 --earlier 0 --requests 0")
+    killed_store(plan="--rooms 3 --earlier 0 --requests 0 --kills 0")
     assert output("recover db") == "Repaired 0 pages.\nFingerprint: 6ef9dd7f\n"
 
 
@@ -67,6 +70,10 @@ def removed_log_files():
 def emptied_log_file():
     killed_store()
     (db / LAST_LOG).write_bytes(b"")
+    expect_refused("log")
+
+    killed_store(plan=CHECKPOINTED)
+    (db / FIRST_LOG).write_bytes(b"")
     expect_refused("log")
 
 
