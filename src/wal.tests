@@ -115,6 +115,28 @@ test "a missing segment is refused" {
   expect versions(Extent { start: 0, end: 180 }) fails Damaged.log(start)
 }
 
+test "a last segment that's cut is refused, unless it keeps a commit and what a checkpoint saw" {
+  create(".", 1)
+  var wal = open(".", 1, Extent {}, 1000, _ => {})
+  for version in 1..=4 { wal.append([numbered(version)]) }
+  whole = copy Fs.files[segment(0)]
+
+  seen = each(0..=4)
+  repaired = each(0..=seen)
+  known = Extent { start: repaired * commit_size, end: seen * commit_size }
+  for size in 0..whole.size {
+    io.remove_tree("copy")
+    io.make_folders("copy")
+    io.copy_file("bookmark", "copy/bookmark")
+    io.save("copy/{segment(0)}", whole[..size])
+    if size < max(known.end, commit_size) {
+      expect open("copy", 1, known, 1000, _ => {}) fails Damaged.log(_)
+    } else {
+      expect open("copy", 1, known, 1000, _ => {}).end == size - size % commit_size
+    }
+  }
+}
+
 test "only segments that end before the position are released" {
   var wal = with_commits(6)
   position = each(0..=6) * commit_size
