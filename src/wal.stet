@@ -61,6 +61,12 @@ pub fn open(
     if start > position { fail Damaged.log(position) }
 
     var bytes = io.read(segment_path(folder, start))
+
+    // The scan may start partway through this one, and would find no fault with a stand-in for it.
+    if marked == :last_segment(start) {
+      if start + bytes.size < position { fail Damaged.log(start + bytes.size) }
+    }
+
     if next is some(limit) { bytes.truncate(limit - start) }
     while bytes.slice(position - start, bytes.size) is some(rest) {
       size = record.scan_commit(rest, salt, position, edit summaries) else {
