@@ -89,7 +89,24 @@ def older_checkpoint():
     assert output("show db 0") == sheet
 
 
+def another_stores_files():
+    small = "--rooms 50 --earlier 100 --requests 0 --kills 0"
+    for plan, keeps_log in [(small, False), (small, True), (CHECKPOINTED, True)]:
+        for folder, seed in [("db", 1), ("other", 2)]:
+            shutil.rmtree(folder, ignore_errors=True)
+            output(f"replay {folder} {plan} --seed {seed}" + " --leave-killed" * keeps_log)
+        sheet = output("show db 1")
+
+        for name in sorted(set(os.listdir(db)) & set(os.listdir("other")), reverse=True):
+            os.rename(db / name, "right")
+            shutil.copy(f"other/{name}", db)
+            expect_refused(name.split("-")[0])
+            os.rename("right", db / name)
+            assert output("show db 1") == sheet
+
+
 sound_stores()
 removed_log_files()
 emptied_log_file()
 older_checkpoint()
+another_stores_files()
