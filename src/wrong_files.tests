@@ -1,7 +1,7 @@
 // Whatever a store has been through, a file that's removed or replaced never gives a wrong page.
 import io
 import system { FakeDisk }
-import ./crashes { Fault, Model, Runs, Step }
+import ./crashes { Fault, Model, Run, Runs, Step }
 import ./damage { Damaged }
 import ./page { PageNumber }
 import ./store { Store }
@@ -118,4 +118,47 @@ test "no older copy of a file gives a wrong page, however much of the log has be
   reads = List.filled_by(each(0..=3), number => Step.read(number))
   _ = model.run(reads, :kill, 1000, 0, closes: true)
   model.try_older_copies(backups)
+}
+
+// Leaves a store in "db". The same runs give two stores the same versions, but other contents.
+fn store_after(runs: [Run], salt: Int) -> Model {
+  io.remove_tree("db")
+  Random.below.answer_next(salt)
+  var model = Model { ..crashes.new_store(), edits: 100 * salt }
+  for run in runs {
+    _ = model.run(run.steps, run.fault, run.delay, run.seed, run.closes)
+  }
+
+  model
+}
+
+fn try_foreign_files(runs: [Run], other_runs: [Run]) {
+  _ = store_after(other_runs, salt: 2)
+  foreign = files()
+  model = store_after(runs, salt: 1)
+  sound = files()
+  for name, bytes in foreign {
+    outcome = model.outcome_with(replaced(sound, name, bytes))
+    if name is "pages" | "checkpoint" | "bookmark" {
+      expect outcome == :refused
+    } else {
+      expect outcome is :refused | :right
+    }
+  }
+
+  expect model.outcome_with(sound) == :right
+}
+
+test "after any work and any faults, no file of another store's gives a wrong page" (
+  runs: Runs,
+  other_runs: Runs?,
+) {
+  try_foreign_files(runs, other_runs else runs)
+}
+
+test "no log file of another store's hides a commit, wherever the checkpoint is" {
+  var steps = List.filled_by(4, index => Step.commit([(index % 3, :first)]))
+  steps.insert(each(0..=4), :checkpoint)
+  runs = [Run { steps, fault: :kill, delay: 40, seed: 0, closes: false }]
+  try_foreign_files(runs, runs)
 }
