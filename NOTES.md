@@ -1,10 +1,6 @@
 # Notes
 
 ## Open questions
-- **Should files from different stores or backups be refused?** The folder is taken to be copied or
-  restored only as a whole. With an older checkpoint put back after its log was released, or with
-  another store's page file, reads can give wrong answers with no warning. Marking each page with
-  its store would catch the second, but changes the format.
 - **May a damaged page be given up?** There's no way to, so it stays refused. If it's behind, it
   also keeps all of the log from its oldest missing change, and the log grows without limit.
 - **Is a commit that was cut off by a kill committed?** The spec doesn't say. It's kept whole if all

@@ -45,6 +45,9 @@ is a folder with four kinds of file.
 - `checkpoint` names each page's safe copy, and where the scan starts. That's never after a change
   that some page still lacks, and only the log before it is removed.
 
+Each store draws a random 32-bit salt, and every file is tied to it. The checkpoint holds it,
+`pages` begins with a label that repeats it, and it seeds the checksums of the log and the bookmark.
+
 ## What's proved
 
 **Reads and commits**

@@ -1,5 +1,11 @@
 // What the store fails with when a file doesn't hold what was saved in it. No crash can cause this.
-pub type Damaged = page(Int) | log(position: Int) | checkpoint | older_checkpoint | bookmark
+pub type Damaged =
+  | page(Int)
+  | log(position: Int)
+  | checkpoint
+  | older_checkpoint
+  | bookmark
+  | foreign_pages
 
 pub Damaged is Shown {
   fn text(self) -> LogLine {
@@ -8,6 +14,7 @@ pub Damaged is Shown {
       :log(position) => "the log is damaged or missing at position {position}"
       :checkpoint => "the checkpoint is damaged"
       :older_checkpoint => "the checkpoint is an older one, whose log has been released"
+      :foreign_pages => "the pages and the checkpoint aren't marked as the same store's"
       :bookmark => "the log's bookmark is damaged, or is another store's"
     }
   }

@@ -47,7 +47,7 @@ pub fn contents(folder: Path) -> List<List<u8>> {
   file = io.read("{folder}/pages")
   var bodies = List<List<u8>>()
   for number, safe in saved.copies {
-    at = (2 * number + Int(safe.slot)) * 4096
+    at = (1 + 2 * number + Int(safe.slot)) * 4096
     bodies.push(if safe.version == 0 { List.filled(4080, u8(0)) } else { file[at + 16..at + 4096] })
   }
 

@@ -136,7 +136,7 @@ test "recovery names a damaged page, and repairs the others" with scenarios {
     // Room 0 is saved by the recovery after the kill, and then changes again.
     _ = run_command("replay db {small} --kills 1 --full --leave-killed")
     var pages = read_file_bytes("db/pages") else panic("there's no page file")
-    pages[5000] ^= 1
+    pages[9000] ^= 1
     write_file("db/pages", pages)
 
     expect run_command("recover db") == CommandResult {

@@ -1,5 +1,5 @@
-// The file of pages. Each page has two slots, side by side, so that a new copy can be written
-// without putting the last safe one at risk.
+// The file of pages. Its first block is a label that says whose it is. Then each page has two
+// slots, side by side, so that a new copy can be written without putting the last safe one at risk.
 import io
 import ./damage { Damaged }
 import ./page { Page, PageNumber, stored_size }
@@ -20,17 +20,38 @@ const max_unsynced_writes = 1024
 
 pub type PageFile { file: io.File, unsynced_writes: Size = 0 }
 
+pub const label_size = stored_size
+
+fn label(salt: u32) -> [u8; label_size] {
+  var stored = [u8(0); label_size]
+  stored[..8].copy_from("pages of".bytes)
+  stored.store_le32(8, salt)
+  stored
+}
+
 // Writes every slot now, since on some file systems a failed sync ruins a new block for good.
-pub fn create(folder: Path, page_count: PageCount) {
+pub fn create(folder: Path, salt: u32, page_count: PageCount) {
   slots = [u8(0); 2 * stored_size]
-  io.save_with("{folder}/pages", add => for _ in 0..page_count { add(slots) })
+  io.save_with("{folder}/pages", add => {
+    add(label(salt))
+    for _ in 0..page_count { add(slots) }
+  })
 }
 
-pub fn open(folder: Path) -> PageFile {
-  PageFile { file: io.open_to_write("{folder}/pages", create: false) }
+// Refuses the file unless it was created with this salt.
+pub fn open(folder: Path, salt: u32) -> PageFile {
+  file = io.open_to_write("{folder}/pages", create: false)
+  var stored = [u8(0); label_size]
+  size = file.read_at(0, edit stored)
+  if stored[..size] != label(salt) { fail Damaged.foreign_pages }
+  PageFile { file }
 }
 
-fn position_of(number: PageNumber, slot: Slot) -> Size { (2 * number + Int(slot)) * stored_size }
+fn position_of(number: PageNumber, slot: Slot) -> Size {
+  claim result >= label_size
+
+  label_size + (2 * number + Int(slot)) * stored_size
+}
 
 // No two slots share a byte, so a write can't harm another copy.
 pub proof fn slots_are_apart(a: PageNumber, a_slot: Slot, b: PageNumber, b_slot: Slot) {

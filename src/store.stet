@@ -133,30 +133,42 @@ pub fn create(folder: Path, page_count: PageCount) {
   if not io.list_names(folder).is_empty() { fail Refusal.folder_not_empty }
 
   salt = u32(Random.below(1 << 32))
-  page_file.create(folder, page_count)
+  page_file.create(folder, salt, page_count)
   wal.create(folder, salt)
   copies = List.filled(page_count, PageCopy {})
   checkpoint.save(folder, Checkpoint { salt, log: Extent {}, copies })
+}
+
+spec fn has_matched_pages() -> Bool {
+  any checkpoint.load returned loaded {
+    any page_file.open(_, salt) returned _ { salt == loaded.salt }
+  }
 }
 
 // Reads the checkpoint and scans the log, but reads no page.
 pub fn open(folder: Path, tuning: Tuning = Tuning {}) -> Store {
   claim PageFile.read never called and PageFile.write never called
 
-  // It opens the page file, but only reads the checkpoint and the log, and only writes the log.
+  // It only reads the checkpoint, the log and the page file's label, and only writes the log.
   claim never uses files except [
     io.lock,
     io.sync,
     io.list_names,
     io.open_to_write,
     io.read,
+    io.File.read_at,
     io.save,
   ]
   claim before io.read(path) {
     path == checkpoint.path_in(folder) or wal.is_log_file(folder, path)
   }
 
+  claim before io.File.read_at(_, at, into) { at + into.size <= page_file.label_size }
   claim before io.save(path) { wal.is_log_file(folder, path) }
+
+  // It neither succeeds nor writes until the page file has passed as the checkpoint's store's.
+  claim if succeeds { has_matched_pages() }
+  claim before io.save(_) { has_matched_pages() }
 
   // The safe copies are the ones that the checkpoint names.
   claim if succeeds {
@@ -173,7 +185,7 @@ pub fn open(folder: Path, tuning: Tuning = Tuning {}) -> Store {
   // the old one back, that would name slots that this run has written over.
   io.sync(folder)
 
-  pages = page_file.open(folder)
+  pages = page_file.open(folder, salt)
   var table = PageTable(copies)
   scanned = wal.open(folder, salt, log, tuning.segment_bytes, found => table.note(found))
   Store { folder, tuning, pages, wal: scanned, table, _lock: held }

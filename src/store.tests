@@ -5,6 +5,9 @@ with Fs, Disk, FileInfo, FileControl = FakeDisk.new()
 // These are small, so that a few commits fill a segment.
 const tiny = Tuning { segment_bytes: 60, checkpoint_bytes: 200, checkpoint_repairs: 2 }
 
+// A byte of the slot that page 0 is first written to.
+const in_page_0 = page_file.label_size + page.stored_size + 20
+
 fn put(number: PageNumber, offset: page.Offset, text: Str) -> Change {
   Change { page: number, offset, bytes: text.bytes }
 }
@@ -23,12 +26,17 @@ fn killed_store() {
   store.commit([put(2, 0, "d")])
 }
 
+fn bytes_read_in_place() -> Int {
+  Disk.read_at.calls.sum(call => if call.result is some(:ok(size)) { size } else { 0 })
+    + Disk.read_at_yielding.calls.sum(call => if call.result is some(:ok(size)) { size } else { 0 })
+}
+
 test "a restart reads no page, and a request repairs only its own" {
   killed_store()
   Disk.restart(each(0..4))
-  reads_before = Disk.read_at.calls.size
+  before = bytes_read_in_place()
   var store = open("db", tiny)
-  expect Disk.read_at.calls.size == reads_before
+  expect bytes_read_in_place() - before == page_file.label_size
   expect store.backlog() == 3 and store.missing_changes(0) == 2
 
   expect store.text(3) == "" and store.backlog() == 3
@@ -39,13 +47,13 @@ test "a restart reads no page, and a request repairs only its own" {
 
 fn bytes_read() -> Int {
   Fs.read.calls.sum(call => if call.result is some(:ok(bytes)) { bytes.size } else { 0 })
-    + Disk.read_at.calls.sum(call => if call.result is some(:ok(size)) { size } else { 0 })
+    + bytes_read_in_place()
 }
 
-test "a restart reads no more bytes than the checkpoint and the log have" {
+test "a restart reads no more bytes than the checkpoint, the log and the label have" {
   killed_store()
   others = io.list_names("db").filter(name => name != "pages")
-  allowed = others.sum(name => Fs.files["db/{name}"].size)
+  allowed = page_file.label_size + others.sum(name => Fs.files["db/{name}"].size)
   before = bytes_read()
   _ = open("db", tiny)
   expect bytes_read() - before == allowed
@@ -189,7 +197,7 @@ test "a damaged page is refused and keeps its records, while the rest are repair
   store.commit([put(0, 1, "b"), put(1, 0, "c")])
   _ = take store
 
-  Fs.files["db/pages"][page.stored_size + 20] ^= 1
+  Fs.files["db/pages"][in_page_0] ^= 1
   var again = open("db", tiny)
   expect again.idle_turn() fails Damaged.page(0)
   expect again.turns(3) == [:repaired(1), :checkpointed, :nothing_to_do]
@@ -197,7 +205,7 @@ test "a damaged page is refused and keeps its records, while the rest are repair
   expect again.finish_recovery() fails Damaged.page(0)
   again.close()
 
-  Fs.files["db/pages"][page.stored_size + 20] ^= 1
+  Fs.files["db/pages"][in_page_0] ^= 1
   var mended = open("db", tiny)
   expect mended.text(0) == "ab"
 }
@@ -206,7 +214,7 @@ test "an unsaved copy that's found damaged stops the store, so a restart can reb
   create("db", 1)
   var store = open("db", tiny)
   store.commit([put(0, 0, "a")])
-  Fs.files["db/pages"][page.stored_size + 20] ^= 1
+  Fs.files["db/pages"][in_page_0] ^= 1
   expect store.read(0) fails Damaged.page(0)
   expect store.close() fails Refusal.stopped
 

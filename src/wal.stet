@@ -64,6 +64,7 @@ pub fn open(
 
     // The scan may start partway through this one, and would find no fault with a stand-in for it.
     if marked == :last_segment(start) {
+      if record.decode(bytes, salt, start) is none { fail Damaged.log(start) }
       if start + bytes.size < position { fail Damaged.log(start + bytes.size) }
     }
 
