@@ -105,8 +105,27 @@ def another_stores_files():
             assert output("show db 1") == sheet
 
 
+def dropped_commit():
+    for command, expected in zip(COMMANDS, outputs_without_last_commit()):
+        killed_store()
+        log = bytearray((db / LAST_LOG).read_bytes())
+        log[-1] ^= 1
+        (db / LAST_LOG).write_bytes(log)
+        code, stdout, stderr = run(command)
+        assert (code, stdout) == (0, expected), (command, code, stdout)
+        assert stderr.count("\n") == 1 and "dropped 30000 bytes" in stderr, (command, stderr)
+        output(command)  # They're gone now, so there's nothing more to say.
+
+
+def outputs_without_last_commit():
+    killed_store(plan="--rooms 50 --earlier 199000 --requests 0 --kills 0")
+    status, sheet = output("status db"), output("show db 0")
+    return [status, sheet, output("recover db").replace("49 pages", "50 pages")]
+
+
 sound_stores()
 removed_log_files()
 emptied_log_file()
 older_checkpoint()
 another_stores_files()
+dropped_commit()
