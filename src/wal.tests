@@ -1,7 +1,8 @@
 import system { FakeDisk }
+import unix { FakeStderr }
 import ./page { Change }
 
-with Fs, Disk, FileInfo, FileControl = FakeDisk.new()
+with Fs, Disk, FileInfo, FileControl = FakeDisk.new(), Stderr = FakeStderr.new()
 
 // Each commit here takes 30 bytes, so a segment holds two.
 const commit_size = 30
@@ -90,6 +91,66 @@ test "a torn last commit is dropped, and the log goes on" {
   var wal = reopen()
   wal.append([numbered(9)])
   expect versions() == [1, 2, 3, 9]
+}
+
+// What a restart says on standard error.
+fn said_by_restart(known: Extent) -> Text {
+  Stderr.bytes = []
+  _ = reopen(known)
+  Stderr.bytes.utf8_lossy()
+}
+
+fn report_of(dropped: Size) -> Text {
+  if dropped == 0 { return "" }
+  "pagestore: dropped {dropped} {if dropped == 1 { "byte" } else { "bytes" }} at the log's end\n"
+}
+
+type PartOfCommit = Int where 0 <= it <= commit_size
+
+test "a restart reports all that follows the last whole commit, and nothing else" (
+  kept: PartOfCommit,
+  is_garbled: Bool,
+  junk: List<u8>,
+) {
+  count = each(2, 4)
+  _ = with_commits(count)
+  last = segment((count - 2) * commit_size)
+  if is_garbled { Fs.files[last][commit_size] ^= 1 }
+  Fs.files[last].truncate(commit_size + kept)
+
+  is_whole = kept == commit_size and not is_garbled
+  if is_whole or is_garbled { Fs.files[last].extend(junk) }
+  left_out = Fs.files[last].size - if is_whole { 2 * commit_size } else { commit_size }
+  seen = each(0..count) * commit_size
+  expect said_by_restart(Extent { start: each(0, seen), end: seen }) == report_of(left_out)
+}
+
+test "a drop is reported before the log is rewritten, and the report isn't needed to open" {
+  _ = with_commits(2)
+  Fs.files[segment(0)].truncate(45)
+  Disk.failing_changes = [0]
+  expect reopen() fails io.Error { .. }
+  expect Stderr.bytes.utf8_lossy().starts_with(report_of(15))
+
+  Stderr.fails = true
+  expect versions() == [1]
+}
+
+test "a drop isn't reported once the log has gone on, or has been released" {
+  _ = with_commits(2)
+  Fs.files[segment(0)].truncate(45)
+  torn = copy Fs.files[segment(0)]
+  known = Extent { start: 0, end: commit_size }
+  var wal = reopen(known)
+  if each(false, true) {
+    wal.append([numbered(9)])
+    expect said_by_restart(known) == ""
+  }
+
+  wal.close_segment()
+  wal.release_before(wal.end)
+  Fs.files[segment(0)] = torn  // A power cut brings it back.
+  expect said_by_restart(Extent { start: wal.end, end: wal.end }) == ""
 }
 
 test "a commit whose sync failed stays, once a restart has shown it" {
