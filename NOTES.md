@@ -3,8 +3,6 @@
 ## Open questions
 - **May a damaged page be given up?** There's no way to, so it stays refused. If it's behind, it
   also keeps all of the log from its oldest missing change, and the log grows without limit.
-- **Is a commit that was cut off by a kill committed?** The spec doesn't say. It's kept whole if all
-  of it reached the log, and otherwise dropped whole. Once a restart has shown it, it stays.
 - **What is a kill, in the replay?** The command drops the open store with all that it holds in
   memory, between two requests, and opens it again. Kills in the middle of a write, and power cuts,
   are left to the tests.
@@ -30,6 +28,11 @@
   saves its repairs, and leaves the rest of the backlog for the next run.
 - After a failed write or sync, or a failed read of a copy that no checkpoint has saved, the store
   refuses everything until it's opened again.
+- A commit that's cut off is kept whole if all of it reached the log, and otherwise dropped whole.
+  Once a restart has shown it, it stays. Damage to the last commit looks the same, so that's dropped
+  too, unless a checkpoint saw it or it begins a log file.
+- A restart that drops bytes at the log's end says how many, in one line on standard error. Each
+  restart says so for as long as they're at the end, which may be until the next commit or `recover`.
 - A damaged page is refused, and keeps its records, while other pages are served and repaired. Idle
   turns try it once in each run. A damaged checkpoint or log stops the store from opening.
 - If the disk fails to read a page or its records, idle turns go on with the other pages. They try

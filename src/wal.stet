@@ -39,7 +39,8 @@ pub fn create(folder: Path, salt: u32) { bookmark.save(folder, salt, :all_releas
 
 // Scans the log from `known.start`, and passes each record of each whole commit to `found`, in
 // order. `known` is the part that a checkpoint saw, so it has to be there. So does the segment
-// that the bookmark names.
+// that the bookmark names. Whatever follows the last whole commit is dropped, with a line on
+// standard error, since it may be damage and not a write that was cut off.
 pub fn open(
   folder: Path,
   salt: u32,
@@ -55,6 +56,7 @@ pub fn open(
   }
 
   var position = known.start, last_commit = List<u8>(), summaries = List<Summary>()
+  var dropped = 0
   for index, start in starts {
     next = starts.get(index + 1)
     if next is some(limit) and limit <= position { continue }
@@ -86,9 +88,19 @@ pub fn open(
       last_commit.extend(rest[..size])
       position += size
     }
+
+    is_released = marked is :all_released(end) and start < end
+    dropped = if is_released { 0 } else { start + bytes.size - position }
   }
 
   if position < known.end { fail Damaged.log(position) }
+
+  // This comes before the log is rewritten, since no later restart would see these bytes.
+  if dropped > 0 {
+    unit = if dropped == 1 { "byte" } else { "bytes" }
+    io.print_error("pagestore: dropped {dropped} {unit} at the log's end")
+  }
+
   var wal = Wal { folder, salt, segment_bytes, starts, end: position }
 
   // The last commit may never have been synced. If its sync failed, it reads back but no later sync
