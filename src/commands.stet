@@ -5,10 +5,14 @@ import ./page { PageNumber }
 import ./store { Refusal, Store }
 import ./traffic
 
+// A line goes out at once, so that after a real kill a replay's output says what was acknowledged.
+// Unlike `Console.print`, this fails if it can't be written.
+pub fn print(line: Str) { io.write_stdout("{line}\n") }
+
 pub fn status(folder: Path) {
   db = store.open(folder)
   behind = "{db.backlog().with_commas()} of {db.page_count().with_noun("page", "pages")} behind"
-  Console.print("{behind}, and {db.log_bytes().with_commas()} bytes of log kept")
+  print("{behind}, and {db.log_bytes().with_commas()} bytes of log kept")
 }
 
 pub fn show(folder: Path, room: PageNumber) {
@@ -41,11 +45,11 @@ pub fn recover(folder: Path) {
 
   left = db.backlog()
   db.close()
-  Console.print("Repaired {(backlog - left).with_noun("page", "pages")}.")
+  print("Repaired {(backlog - left).with_noun("page", "pages")}.")
   if left > 0 { fail Unrepaired { pages: left } }
 
   var reopened = store.open(folder)
-  Console.print("Fingerprint: {fingerprint(edit reopened)}")
+  print("Fingerprint: {fingerprint(edit reopened)}")
 }
 
 // A checksum of every page's contents, for telling whether two stores hold the same answers.

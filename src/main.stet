@@ -25,6 +25,9 @@ claim never uses page_file.PageFile.write except [store.Store.write]
 claim never uses store.Store.write except [store.Store.read, store.Store.commit]
 claim never uses wal.Wal.append except [store.Store.commit]
 
+// Output that can't be written is a failure, which `Console.print` would turn into exit status 101.
+claim never uses Console except [io.write_stdout, cli.read, cli.report]
+
 // Drives a page store that opens before its recovery ends.
 type Command =
   | replay(folder: cli.File, replay.Plan)     // replay made-up traffic with kills, in a new store
@@ -34,7 +37,13 @@ type Command =
 
 Command is cli.Cli
 
-fn run(command: Command) {
+fn run() {
+  command = cli.read<Command>("pagestore", prints_help: false) catch e {
+    if e.reason != :help { fail e }
+    for line in e.help { commands.print("{line}") }
+    return
+  }
+
   match command {
     :replay(folder, plan) => replay.run(folder.path(), plan)
     :status(folder) => commands.status(folder.path())
@@ -44,7 +53,10 @@ fn run(command: Command) {
 }
 
 fn main() -> u8 {
-  command = cli.read<Command>("pagestore") catch e { return cli.report(e) }
-  run(command) catch e { return io.report(1, "pagestore: {e}") }
+  run() catch e {
+    if e is cli.Error(wrong) { return cli.report(wrong) }
+    return io.report(1, "pagestore: {e}")
+  }
+
   0
 }

@@ -1,7 +1,6 @@
 // Replays traffic against a new store, kills it along the way, and prints what each request met.
 import cli
-import io
-import ./commands
+import ./commands { print }
 import ./page { Change, Page, PageNumber }
 import ./page_file { PageCount }
 import ./store { Store }
@@ -174,9 +173,6 @@ fn Replay.print_waits(self) {
 }
 
 fn in_ms(time: Duration) -> Text { (time.float_seconds() * 1000.0).to_fixed(3) }
-
-// A line goes out at once, so that after a real kill the output says what was acknowledged.
-fn print(line: Str) { io.write_stdout("{line}\n") }
 
 fn print_row(number: Str, what: Str, replayed: Str, wait: Str, backlog: Str, log: Str) {
   costs = "{replayed.pad_start(8)} {wait.pad_start(10)} {backlog.pad_start(8)} {log.pad_start(12)}"
