@@ -129,6 +129,10 @@ pub fn Wal.append(edit self, records: [Record]) {
     after io.File.write_at returned _ { io.File.sync returned _ }
   }
 
+  claim if succeeds {
+    io.File.write_at never failed and io.File.sync never failed and io.save never failed
+  }
+
   // A new segment is bookmarked once it's safe, and before its commit is acknowledged.
   claim before bookmark.save(_, _, marked) {
     marked == :last_segment(old @end)
