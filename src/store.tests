@@ -59,6 +59,18 @@ test "a restart reads no more bytes than the checkpoint, the log and the label h
   expect bytes_read() - before == allowed
 }
 
+fn syncs() -> Size {
+  Disk.sync.calls.size + Disk.sync_yielding.calls.size + Disk.sync_parent.calls.size
+}
+
+test "a commit that doesn't start a log file takes one sync" {
+  killed_store()
+  var store = open("db")
+  before = syncs()
+  for number in 0..4 { store.commit([put(number, 0, "x"), put(0, 1, "y")]) }
+  expect syncs() - before == 4
+}
+
 test "a commit to a page that's behind builds on the missing changes" {
   killed_store()
   var store = open("db", tiny)
