@@ -1,19 +1,19 @@
 # Notes
 
 ## Open questions
-- **May a damaged page be given up?** There's no way to, so it stays refused. If it's behind, it
-  also keeps all of the log from its oldest missing change, and the log grows without limit.
-- **What is a kill, in the replay?** The command drops the open store with all that it holds in
-  memory, between two requests, and opens it again. Kills in the middle of a write, and power cuts,
-  are left to the tests.
+None.
 
 ## Rules that must always hold
 1. No request ever sees a page that is missing a committed change.
 2. Log records are kept until their pages are safely repaired.
 3. The final contents equal those from a full recovery, even after a second kill.
 4. A commit that was acknowledged survives any kill or power cut, and no commit survives in part.
-5. Nobody waits for other pages to be repaired: a restart reads no page, and a request repairs only
-   the pages that it needs.
+5. Nobody waits for other pages to be repaired: a restart reads no room's page, and a request
+   repairs only the pages that it needs.
+6. Within the limits in README.md, removing one file, or replacing it with an older copy or another
+   store's, never makes a command show a wrong sheet or fingerprint.
+7. No kill or power cut, at any moment, makes a sound store be refused.
+8. A commit that doesn't start a log file takes one sync.
 
 ## Other rules
 - A store has a fixed number of pages, each with 4,080 bytes of data, and takes 8 KB of disk for
@@ -32,13 +32,20 @@
   Once a restart has shown it, it stays. Damage to the last commit looks the same, so that's dropped
   too, unless a checkpoint saw it or it begins a log file.
 - A restart that drops bytes at the log's end says how many, in one line on standard error. Each
-  restart says so for as long as they're at the end, which may be until the next commit or `recover`.
+  restart says so while they're still at the end, which may be until the next commit or `recover`.
 - A damaged page is refused, and keeps its records, while other pages are served and repaired. Idle
-  turns try it once in each run. A damaged checkpoint or log stops the store from opening.
+  turns try it once in each run. It's never given up, so if it's behind, the log keeps growing.
+- A damaged checkpoint, log, bookmark or label of `pages` stops the store from opening. So does the
+  loss of the bookmark, or of a last log file whose commits are also in other files. A store from
+  before the label and the bookmark is refused too.
+- An older checkpoint whose log is still there, or an older `pages`, may open. Each page is then
+  right, or is refused as damaged.
 - If the disk fails to read a page or its records, idle turns go on with the other pages. They try
   it again after each turn that finds nothing else to do.
-- A kill while a log file is being created can leave a hidden file, of one commit's size, in the
-  store's folder. It's never read, and may stay until it's removed by hand.
+- A kill while a log file or the bookmark is being saved can leave a hidden file, of up to one
+  commit's size, in the store's folder. It's never read, and may stay until it's removed by hand.
+- A kill in the replay drops the open store with all that it holds in memory, between two requests,
+  and opens it again. Kills in the middle of a write, and power cuts, are left to the tests.
 - A replay's wait runs from the request's arrival to its answer. It's real time, and includes any
   restart, idle turn or earlier request that was in the way. The time between requests is skipped.
 - `status` repairs nothing, but like any restart it may copy the last commit to a new log file.

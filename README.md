@@ -29,7 +29,27 @@ The other commands work on a store that's already there:
     tmp/pagestore show tmp/db 1500   # prints a room's answers, repairing just its page
     tmp/pagestore recover tmp/db     # repairs the rest
 
-It exits with 1 if the store or the disk fails, and with 2 for a wrong command line.
+It exits with 1 if the store or the disk fails, or if its output can't be written, and with 2 for a
+wrong command line.
+
+## If files are missing or mixed
+
+Every command refuses a store that has lost a log file that it needs, or that has another store's
+`pages`, `checkpoint` or `bookmark`. It exits with 1 and changes no file, so putting the right one
+back restores every answer. With an older copy of a file, a command gives the right answers or exits
+with 1.
+
+Damage to the last commit can't be told from a write that was cut off, so that commit is dropped.
+The command goes on, and says so on standard error:
+
+    pagestore: dropped 30000 bytes at the log's end
+
+Two things can go unnoticed:
+
+- **A last log file that's cut exactly between two commits.** The later ones are lost, unless a
+  checkpoint saw them, in which case the store is refused. An older copy of that file is such a cut.
+- **Files mixed from two copies of one store that have both been used since.** Sheets can then be
+  wrong. A backup from before a commit was dropped counts as such a copy.
 
 ## How it works
 
@@ -47,6 +67,7 @@ is a folder with four kinds of file.
 
 Each store draws a random 32-bit salt, and every file is tied to it. The checkpoint holds it,
 `pages` begins with a label that repeats it, and it seeds the checksums of the log and the bookmark.
+Two stores have the same salt by a chance of one in four billion.
 
 ## What's proved
 
@@ -61,7 +82,8 @@ Each store draws a random 32-bit salt, and every file is tied to it. The checkpo
   None of its changes goes to the page file before that.
 
 **A request works only on its own pages**
-- Opening a store reads only the checkpoint and the log, and writes only to the log.
+- Opening a store reads only the checkpoint, the log, the bookmark and the label of `pages`. It
+  writes only to the log and the bookmark.
 - A read or a commit reads, writes and repairs only the pages that it names. An idle turn repairs
   one page at most. The backlog is the exact number of pages that are behind. No time limit is
   proved, and a request that arrives during an idle turn waits for it.
@@ -75,6 +97,14 @@ Each store draws a random 32-bit salt, and every file is tied to it. The checkpo
 - If a write, a sync or a removal fails in an open store, the call fails and the store stops. It
   also stops if it can't read a copy that no checkpoint has saved. It then refuses every read,
   commit, idle turn and checkpoint, and changes no file.
+
+**Missing and mixed files**
+- A commit that starts a log file succeeds only after that file has been saved and then the
+  bookmark. Any other commit syncs the log once, and saves no file.
+- A release that leaves no log file has saved the log's end in the bookmark.
+- Opening a store neither succeeds nor writes until the check of the label against the checkpoint's
+  salt has passed. What that check refuses is only tested, and so is what a restart makes of the
+  bookmark.
 
 **Formats**
 - A page, or a record of version 1 or later, decodes to what was encoded. A page is written to its
@@ -92,9 +122,9 @@ a crash, or shows that a valid request succeeds.
 
 ## What's checked at run time
 
-Every page, record and checkpoint that's read has to match its checksum, and a page's changes have
-to follow each other with no gap in their versions. A replay compares each review, and at the end
-every page, with the answers that were acknowledged.
+Every page, record, bookmark and checkpoint that's read has to match its checksum, and a page's
+changes have to follow each other with no gap in their versions. A replay compares each review, and
+at the end every page, with the answers that were acknowledged.
 
 ## What's only tested
 
@@ -108,6 +138,10 @@ every page, with the answers that were acknowledged.
 - That idle turns get to every page, even after a read error, and that the log is then released.
   That a recovery's checkpoints write less than its repairs do.
 - That damage is reported, and that a damaged or unreadable page doesn't hold up the others.
-  NOTES.md has the kinds of damage that go unnoticed.
+- That a missing, older or foreign file never gives a wrong page, and that a refusal changes no
+  file. src/wrong_files.tests tries each file in turn after random work and faults, and
+  test/wrong_files.py does so through the commands. The crash tests show that no sound store is
+  refused.
+- The line about dropped bytes, and the exit status on a full disk.
 - The replay's waits, their median and the longest, on a clock that the tests move. Its list of
   acknowledged answers and the fingerprint are only tested too.
