@@ -101,7 +101,8 @@ Two stores have the same salt by a chance of one in four billion.
 **Missing and mixed files**
 - A commit that starts a log file succeeds only after that file has been saved and then the
   bookmark. Any other commit syncs the log once, and saves no file.
-- A release that leaves no log file has saved the log's end in the bookmark.
+- A release that removes the last log file succeeds only if it has saved the log's end in the
+  bookmark. That it saves it before the removal is only tested.
 - Opening a store neither succeeds nor writes until the check of the label against the checkpoint's
   salt has passed. What that check refuses is only tested, and so is what a restart makes of the
   bookmark.

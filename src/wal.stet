@@ -195,7 +195,7 @@ pub fn Wal.release_before(edit self, position: Size) {
 
   claim never uses files except [io.remove, bookmark.save]
 
-  // The last one is only removed once the bookmark says how far the log had come.
+  // If it removes the last one, the bookmark says how far the log had come.
   claim before bookmark.save(_, _, marked) {
     marked == :all_released(old @end) and old @end <= position
   }
