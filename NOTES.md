@@ -9,11 +9,17 @@ None.
 3. The final contents equal those from a full recovery, even after a second kill.
 4. A commit that was acknowledged survives any kill or power cut, and no commit survives in part.
 5. Nobody waits for other pages to be repaired: a restart reads no room's page, and a request
-   repairs only the pages that it needs.
+   repairs only the pages that it needs. In `serve`, no request waits for the backlog to clear,
+   though requests that share a sync wait for each other's pages.
 6. Within the limits in README.md, removing one file, or replacing it with an older copy or another
    store's, never makes a command show a wrong sheet or fingerprint.
 7. No kill or power cut, at any moment, makes a sound store be refused.
 8. A commit that doesn't start a log file takes one sync.
+9. After any kill, power cut or disk failure in `serve`, the store holds just the unrefused saves up
+   to some line, each whole, including every one that got `ok`.
+10. However `serve`'s input is split or timed, the sheets and replies, apart from `status`, are
+    those of one request at a time on a fully recovered store.
+11. A refused request changes no answer, and no reply is held back to wait for more input.
 
 ## Other rules
 - A store has a fixed number of pages, each with 4,080 bytes of data, and takes 8 KB of disk for
@@ -49,3 +55,13 @@ None.
 - A replay's wait runs from the request's arrival to its answer. It's real time, and includes any
   restart, idle turn or earlier request that was in the way. The time between requests is skipped.
 - `status` repairs nothing, but like any restart it may copy the last commit to a new log file.
+- In `serve`, up to 100 requests that are waiting together share one commit, or fewer if they're
+  very large. A `get` or a `status` between two of their saves is answered once that's durable, and
+  such a `status` counts all of it. If a page fails to read, its room is unavailable to all of them.
+- A line of over 65,536 bytes is a bad request even if it's all spaces. A shorter run of spaces with
+  no newline at the end of the input gets no reply. A tab, or a CR with no LF after it, isn't a space.
+- Refused requests count toward the 100 after which `serve` takes an idle turn. If that turn makes a
+  checkpoint, it takes another, so that heavy saves can't keep the backlog from draining.
+- While it rests, `serve` doesn't retry a page that it couldn't read. It does after the next input.
+- `serve` waits for a reply to be taken, so a sender has to read replies as it sends.
+- If `serve` can't read its input, it says why and exits with 1, and doesn't close the store.
