@@ -1,13 +1,19 @@
-// The commands that work on a store that's already there.
+// The commands that do one job on a store, and then end.
 import crc
 import io
 import ./page { PageNumber }
+import ./page_file { PageCount }
 import ./store { Refusal, Store }
 import ./traffic
 
 // A line goes out at once, so that after a real kill a replay's output says what was acknowledged.
 // Unlike `Console.print`, this fails if it can't be written.
 pub fn print(line: Str) { io.write_stdout("{line}\n") }
+
+pub fn create(folder: Path, rooms: PageCount) {
+  store.create(folder, rooms)
+  print("Created a store of {rooms.with_noun("room", "rooms")}.")
+}
 
 pub fn status(folder: Path) {
   db = store.open(folder)

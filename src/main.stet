@@ -3,7 +3,7 @@ import io
 import ./checkpoint
 import ./commands
 import ./page { PageNumber }
-import ./page_file
+import ./page_file { PageCount }
 import ./replay
 import ./store
 import ./wal
@@ -30,10 +30,11 @@ claim never uses Console except [io.write_stdout, cli.read, cli.report]
 
 // Drives a page store that opens before its recovery ends.
 type Command =
-  | replay(folder: cli.File, replay.Plan)     // replay made-up traffic with kills, in a new store
-  | status(folder: cli.File)                  // count the pages that are behind, and repair none
-  | show(folder: cli.File, room: PageNumber)  // print a room's answers, repairing just its page
-  | recover(folder: cli.File)                 // repair every page that's behind
+  | create(folder: cli.File, rooms: PageCount)  // make a store of blank rooms
+  | replay(folder: cli.File, replay.Plan)       // replay made-up traffic with kills, in a new store
+  | status(folder: cli.File)                    // count the pages that are behind, and repair none
+  | show(folder: cli.File, room: PageNumber)    // print a room's answers, repairing just its page
+  | recover(folder: cli.File)                   // repair every page that's behind
 
 Command is cli.Cli
 
@@ -45,6 +46,7 @@ fn run() {
   }
 
   match command {
+    :create(folder, rooms) => commands.create(folder.path(), rooms)
     :replay(folder, plan) => replay.run(folder.path(), plan)
     :status(folder) => commands.status(folder.path())
     :show(folder, room) => commands.show(folder.path(), room)

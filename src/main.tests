@@ -162,3 +162,25 @@ test "two commands at once take turns, or one is refused" with scenarios {
     check_concurrent(first, second, reads: ["show db 0", "status db"], busy: ["another process"])
   })
 }
+
+test "create makes a store of blank rooms" with scenarios {
+  with_tool(() => {
+    expect run_command("create one 1") == CommandResult { stdout: "Created a store of 1 room.\n" }
+    expect run_command("create many 1000").stdout == "Created a store of 1,000 rooms.\n"
+    expect run_command("create db 3").stdout == "Created a store of 3 rooms.\n"
+    expect run_command("status db").stdout == "0 of 3 pages behind, and 0 bytes of log kept\n"
+    expect fingerprint(run_command("recover db")) == "6ef9dd7f\n"
+  })
+}
+
+test "create refuses a bad count, and a folder that's in use" with scenarios {
+  with_tool(() => {
+    for bad in ["", "0", "-1", "4294967297", "x"] {
+      expect run_command("create db {bad}").exit_code == 2
+    }
+
+    expect run_command("create db 3").exit_code == 0
+    expect run_command("create db 3")
+      == CommandResult { exit_code: 1, stderr: "pagestore: a new store needs an empty folder\n" }
+  })
+}
