@@ -7,7 +7,7 @@ import ./page_file { PageCount }
 pub const seats = 34
 pub const questions = page.body_size / seats
 
-type Seat = Int where 0 <= it < seats
+pub type Seat = Int where 0 <= it < seats
 type Question = Int where 0 <= it < questions
 
 pub data Answer { room: PageNumber, seat: Seat, question: Question, letter: u8 }
