@@ -3,7 +3,7 @@ import io
 import system { FakeDisk }
 import ./full_recovery
 import ./page { Change }
-import ./store { Refusal, Store, Tuning }
+import ./store { Refusal, Store, Tuning, Unavailable }
 
 with Fs, Disk, FileInfo, FileControl = FakeDisk.new()
 
@@ -44,7 +44,7 @@ fn Model.take_step(edit self, edit db: Store, step: Step) {
       }
 
       @in_doubt = after
-      db.commit(changes)
+      db.commit(changes) catch Unavailable { cause: :disk(e), .. } { fail e }
       (@pages, @in_doubt) = (after, none)
     }
     :read(number) => {

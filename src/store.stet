@@ -36,6 +36,19 @@ pub Refusal is Shown {
   }
 }
 
+// A page couldn't be read or repaired, and the store goes on.
+pub data Unavailable { page: PageNumber, cause: Cause }
+pub type Cause = damage(Damaged) | disk(io.Error)
+
+pub Unavailable is Shown {
+  fn text(self) -> LogLine {
+    match @cause {
+      :damage(damage) => "{damage}"
+      :disk(error) => "{error}"
+    }
+  }
+}
+
 data Work { log_bytes: Int = 0, repairs: Int = 0 }
 
 // `is_stopped` is set while the files are being changed, and stays set if that fails, since it's
@@ -276,6 +289,18 @@ pub fn Store.read(edit self, number: PageNumber) -> Page {
   contents
 }
 
+// Like `read`, but if the trouble is only with this page, the failure says which page that is.
+pub fn Store.fetch(edit self, number: PageNumber) -> Page {
+  @read(number) catch e {
+    if @is_stopped { fail e }
+    match e {
+      Damaged(damage) => fail Unavailable { page: number, cause: :damage(damage) }
+      io.Error(error) => fail Unavailable { page: number, cause: :disk(error) }
+      Refusal(refusal) => fail refusal
+    }
+  }
+}
+
 // The copy needs no sync, because the log keeps its changes until a checkpoint has synced it.
 fn Store.write(edit self, contents: Page) {
   claim if succeeds { no_change_failed() }
@@ -298,7 +323,8 @@ fn Store.write(edit self, contents: Page) {
 }
 
 // Makes all of the changes, in order, or none. They're durable when this returns. If it fails and
-// the store has stopped, the next restart shows which it was.
+// the store has stopped, the next restart shows which it was. If one of its pages is `Unavailable`,
+// it was none.
 pub fn Store.commit(edit self, changes: [Change]) {
   claim if succeeds and changes.size > 0 {
     any Wal.append(_, logged) returned _ { logged.map(each => each.change) == changes }
@@ -387,7 +413,7 @@ fn Store.prepare(edit self, changes: [Change]) -> (Map<PageNumber, Page>, List<R
     invariant are_right_pages(touched, old @table, changes)
     invariant records.map(each => each.change) == changes[..done]
 
-    if not touched.has(change.page) { touched[change.page] = @read(change.page) }
+    if not touched.has(change.page) { touched[change.page] = @fetch(change.page) }
     edit contents = touched[change.page]
     contents.apply(change)
     records.push(Record { version: contents.version, change })

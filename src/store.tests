@@ -97,6 +97,18 @@ test "a commit that names an unknown page changes nothing" {
   expect store.text(0) == "aB"
 }
 
+test "a commit that can't read one of its pages names it, and changes nothing" {
+  killed_store()
+  var store = open("db", tiny)
+  Fs.files["db/log-00000000000000000"][30] ^= 1
+  store.commit([put(1, 0, "x"), put(0, 0, "x")]) catch e {
+    expect e is Unavailable { page: 0, cause: :damage(_) }
+    expect "{e}" == "the log is damaged or missing at position 0"
+  }
+
+  expect store.text(1) == "c"
+}
+
 test "after a failed sync, nothing is served until a restart" {
   killed_store()
   var store = open("db", tiny)
