@@ -12,6 +12,15 @@ pub table Mistake | message: Str {
 
 pub type Request = save(List<Change>) | get(PageNumber, Seat) | status | mistaken(Mistake)
 
+// The rooms that it names, in the order of its line.
+pub fn Request.rooms(self) -> List<PageNumber> {
+  match self {
+    :save(changes) => changes.map(change => change.page)
+    :get(room, _) => [room]
+    :status | :mistaken(_) => []
+  }
+}
+
 // `line` comes without its ending. Returns none if it's blank.
 pub fn parse(line: [u8], rooms: Size) -> Request? {
   if line.size > max_line_bytes { return :mistaken(:bad_request) }
