@@ -15,10 +15,11 @@ pub fn create(folder: Path, rooms: PageCount) {
   print("Created a store of {rooms.with_noun("room", "rooms")}.")
 }
 
-pub fn status(folder: Path) {
-  db = store.open(folder)
+pub fn status(folder: Path) { print(status_line(store.open(folder))) }
+
+pub fn status_line(db: Store) -> Text {
   behind = "{db.backlog().with_commas()} of {db.page_count().with_noun("page", "pages")} behind"
-  print("{behind}, and {db.log_bytes().with_commas()} bytes of log kept")
+  "{behind}, and {db.log_bytes().with_commas()} bytes of log kept"
 }
 
 pub fn show(folder: Path, room: PageNumber) {

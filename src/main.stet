@@ -5,6 +5,7 @@ import ./commands
 import ./page { PageNumber }
 import ./page_file { PageCount }
 import ./replay
+import ./serve
 import ./store
 import ./wal
 
@@ -31,6 +32,7 @@ claim never uses Console except [io.write_stdout, cli.read, cli.report]
 // Drives a page store that opens before its recovery ends.
 type Command =
   | create(folder: cli.File, rooms: PageCount)  // make a store of blank rooms
+  | serve(folder: cli.File)                     // answer the requests on standard input
   | replay(folder: cli.File, replay.Plan)       // replay made-up traffic with kills, in a new store
   | status(folder: cli.File)                    // count the pages that are behind, and repair none
   | show(folder: cli.File, room: PageNumber)    // print a room's answers, repairing just its page
@@ -47,6 +49,7 @@ fn run() {
 
   match command {
     :create(folder, rooms) => commands.create(folder.path(), rooms)
+    :serve(folder) => serve.run(folder.path())
     :replay(folder, plan) => replay.run(folder.path(), plan)
     :status(folder) => commands.status(folder.path())
     :show(folder, room) => commands.show(folder.path(), room)

@@ -1,6 +1,7 @@
 // These tests run the real main on a simulated machine.
 import server/scenarios {
-  CommandResult, check_all_or_nothing, check_concurrent, read_file_bytes, run_command, write_file,
+  CommandResult, check_all_or_nothing, check_concurrent, read_file_bytes, run_command,
+  start_command, wait, write_file,
 }
 
 fn with_tool(scene: fn()) { scenarios.run(main, autostart: false, scene) }
@@ -182,5 +183,76 @@ test "create refuses a bad count, and a folder that's in use" with scenarios {
     expect run_command("create db 3").exit_code == 0
     expect run_command("create db 3")
       == CommandResult { exit_code: 1, stderr: "pagestore: a new store needs an empty folder\n" }
+  })
+}
+
+// The reply to a `get` of a seat whose answers begin and end like this.
+fn row(start: Str, end: Str = "") -> Text { "ok {start.pad_end(120 - end.size, '.')}{end}\n" }
+
+fn served(input: Str) -> Text {
+  result = run_command("serve db", input)
+  expect result.exit_code == 0 and result.stderr == ""
+  result.stdout
+}
+
+test "a district saves its own answers, and goes on after requests that are refused"
+    with scenarios {
+  with_tool(() => {
+    expect run_command("create db 3").exit_code == 0
+    morning = "status\nget 0 0\nsave 0 0 0 ABCD\nget 0 0\nsave 0 0 1 .Z\r\n\n  get  0  00 \n"
+      + "save 2 33 118 CD 1 07 5 AAAA 1 7 6 B.\nget 2 33\nget 1 7\n"
+    expect served(morning)
+      == "ok 0 of 3 pages behind, and 0 bytes of log kept\n"
+        + "{row("")}ok\n{row("ABCD")}ok\n{row("A.ZD")}ok\n{row("", "CD")}{row(".....AB.A")}"
+
+    afternoon = "save 1 7 0 D 3 0 0 A\nsave 1 7 119 AB\nget 0 34\nget 99999999999999999999999 0\n"
+      + "save 9 0 0 A 1 7 0 a\nsave 1 7 0 D 1 7\nsave\nget -1 0\nGET 1 7\nstatus now\n"
+      + "save 1 7 119 C\nget 1 7\nsave 1 7 0 DD"
+    expect served(afternoon)
+      == "error out of range\n".repeat(4)
+        + "error bad request\n".repeat(6)
+        + "ok\n{row(".....AB.A", "C")}error bad request\n"
+
+    expect run_command("recover db").stdout == "Repaired 0 pages.\nFingerprint: 9885af3f\n"
+  })
+}
+
+test "a killed store is served at once, with the changes that its pages lack" with scenarios {
+  with_tool(() => {
+    _ = run_command("replay db --rooms 3 --earlier 5000 --requests 0 --kills 0 --leave-killed")
+    expect served("get 1 4\nsave 2 0 0 ZZ..ZZ 0 33 117 X.Y\nget 2 0\nget 0 33\n")
+      == """
+        ok C......D...................D.AD.......A........B....D..C.....D....D..A......A..DA............D.BB.D........C.B..DCC.....
+        ok
+        ok ZZ..ZZ.AAAA.A.....A...C.....B..BAA.C.D..C.........D.............B..B.....D....B.....D.........A..D......D...D...........
+        ok CDA.DBC..A..D.D.A...A.AD.ADCDDBD.AAC.DA.BB..A..B...B..DCABBCBDA.DCAB..A.AAA..AA.D...B..BAAD.BCD..AACBCAD..C...D..A.CDX.Y
+        """
+        + "\n"
+
+    expect run_command("recover db").stdout == "Repaired 0 pages.\nFingerprint: c21655a6\n"
+  })
+}
+
+test "serve needs a store, and keeps it to itself" with scenarios {
+  with_tool(() => {
+    expect run_command("serve db", "status\n") is CommandResult { exit_code: 1, stdout: "", .. }
+    _ = run_command("create db 1")
+    server = start_command("serve db")
+    wait(1s)
+    expect run_command("serve db")
+      == CommandResult { exit_code: 1, stderr: "pagestore: the store is open in another process\n" }
+
+    server.close_input()
+    expect server.wait_for_exit(1s) == 0
+  })
+}
+
+test "serve ends at once if a reply can't be written" with scenarios {
+  with_tool(() => {
+    _ = run_command("create db 1")
+    server = start_command("serve db")
+    server.close_output()
+    server.type_text("status\n")
+    expect server.wait_for_exit(1s) == 1 and server.stderr().starts_with("pagestore: ")
   })
 }

@@ -34,18 +34,21 @@ pub fn Request.describe(self) -> Text {
   }
 }
 
-// Has a line for each seat, with a dot for each question that it hasn't answered.
+// Has a line for each seat.
 pub fn draw_sheet(sheet: [u8; page.body_size]) -> Text {
   var drawn = ""
   for seat in 0..seats {
-    drawn.add("seat {seat.zero_pad(2)} ")
-    for letter in sheet[seat * questions..][..questions] {
-      drawn.push_char(
-        if letter == 0 { '.' } else if letter.is_letter() { Char(letter) } else { '?' }
-      )
-    }
+    drawn.add("seat {seat.zero_pad(2)} {draw_row(sheet[seat * questions..][..questions])}\n")
+  }
 
-    drawn.add("\n")
+  drawn
+}
+
+// Has a dot for each question that the seat hasn't answered.
+pub fn draw_row(answers: [u8]) -> Text {
+  var drawn = ""
+  for letter in answers {
+    drawn.push_char(if letter == 0 { '.' } else if letter.is_letter() { Char(letter) } else { '?' })
   }
 
   drawn

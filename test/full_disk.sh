@@ -3,10 +3,10 @@
 set -eu
 
 "$PROGRAM" replay db --rooms 5 --earlier 100 --leave-killed > /dev/null
-for command in 'show db 0' 'status db' 'recover db' 'replay other --rooms 5' 'create new 5' --help
-do
+for command in 'show db 0' 'status db' 'recover db' 'replay other --rooms 5' 'create new 5' \
+  'serve db' --help; do
   code=0
-  "$PROGRAM" $command > /dev/full 2> error || code=$?
+  echo status | "$PROGRAM" $command > /dev/full 2> error || code=$?
   echo "$command: $code"
   test "$code" = 1
   grep -q '^pagestore: ' error
