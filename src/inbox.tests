@@ -1,3 +1,8 @@
+import sim
+import system { FakeStdin }
+
+with Stdin = FakeStdin.new("")
+
 fn requests_in(input: [u8], piece_size: Size) -> List<Request> {
   var inbox = Inbox(3)
   for piece in input.chunks(piece_size) { inbox.add(piece) }
@@ -26,4 +31,24 @@ test "a line's ending doesn't count toward its limit, and one that's too long is
   for more in [" ", "\r ", "\r\r", " ".repeat(100_000)] {
     expect requests_in("{longest}{more}{ending}get 1 2\n", piece_size) == [bad, :get(1, 2)]
   }
+}
+
+fn batch_sizes(input: Str) -> List<Size> {
+  sim.set_max_delay(0ms)  // A read that was late would look like a pause in the input.
+  Stdin.input = copy input.bytes
+  var inbox = Inbox(3), sizes = List<Size>()
+  while not inbox.is_finished() { sizes.push(inbox.take_batch().size) }
+  sizes
+}
+
+test "a batch has 100 requests, or fewer if they're very large" {
+  expect batch_sizes("status\n".repeat(250)) == [100, 100, 50]
+  expect batch_sizes("save{" 0 0 0 A".repeat(3000)}\n".repeat(5)) == [2, 2, 1]
+}
+
+test "a request is handed over, though the line after it goes on and on" {
+  var inbox = Inbox(3)
+  Stdin.read.answer_next(:ok(copy "status\n".bytes))
+  for _ in 0..99 { Stdin.read.answer_next(:ok(['x'])) }
+  expect inbox.take_batch() == [:status] and Stdin.read.calls.size == 100
 }

@@ -1,6 +1,6 @@
 // These tests run the real main on a simulated machine.
 import server/scenarios {
-  CommandResult, check_all_or_nothing, check_concurrent, read_file_bytes, run_command,
+  CommandResult, becomes_true, check_all_or_nothing, check_concurrent, read_file_bytes, run_command,
   start_command, wait, write_file,
 }
 
@@ -244,6 +244,20 @@ test "serve needs a store, and keeps it to itself" with scenarios {
 
     server.close_input()
     expect server.wait_for_exit(1s) == 0
+  })
+}
+
+test "no reply waits for more input, even if half of the next line has come" with scenarios {
+  with_tool(() => {
+    _ = run_command("create db 1")
+    server = start_command("serve db")
+    server.type_text("save 0 0 0 AB\nget 0 0\nsave 0 0")
+    expect becomes_true(1s, () => server.stdout() == "ok\n{row("AB")}")
+
+    server.type_text(" 1 C\r")
+    wait(1s)
+    server.type_text("\nget 0 0\nget")
+    expect becomes_true(1s, () => server.stdout() == "ok\n{row("AB")}ok\n{row("AC")}")
   })
 }
 

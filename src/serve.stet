@@ -11,12 +11,26 @@ import ./traffic
 pub fn run(folder: Path) {
   var db = store.open(folder)
   var inbox = Inbox(db.page_count())
-  while not inbox.has_ended {
-    inbox.wait()
-    while inbox.next() is some(request) { answer(edit db, [request]) }
+  loop {
+    batch = inbox.take_batch()
+    answer_batch(edit db, batch)
+    if inbox.is_finished() { break }
+    if batch.is_empty() { inbox.wait() }
   }
 
   db.close()
+}
+
+// The requests from the first save to the last are answered together. The others have no sync to
+// share, so they go one at a time, and hold up nobody who's ahead of them.
+fn answer_batch(edit db: Store, batch: [Request]) {
+  last_save = batch.find_last_where(request => request is :save(_))
+  var done = 0
+  while done < batch.size {
+    last = if batch[done] is :save(_) and last_save is some(at) { at } else { done }
+    answer(edit db, batch[done..last + 1])
+    done = last + 1
+  }
 }
 
 // The saves go in one commit, so they share a sync, and a crash keeps all of them or none.
