@@ -261,6 +261,24 @@ test "no reply waits for more input, even if half of the next line has come" wit
   })
 }
 
+test "a damaged page is reported by its turn, and only its own room is unavailable" with scenarios {
+  with_tool(() => {
+    _ = run_command("replay db {small} --kills 1 --full --leave-killed")
+    var pages = read_file_bytes("db/pages") else panic("there's no page file")
+    pages[9000] ^= 1
+    write_file("db/pages", pages)
+
+    server = start_command("serve db")
+    wait(1s)
+    server.type_text("get 0 0\nsave 1 9 0 Y\nsave 1 9 0 Z 0 0 0 Z\nsave 0 0 0 Z 6 0 0 Z\nget 1 9\n")
+    server.close_input()
+    expect server.wait_for_exit(1s) == 0 and server.stderr() == "pagestore: page 0 is damaged\n"
+    expect server.stdout()
+      == "error room 0 unavailable\nok\nerror room 0 unavailable\nerror out of range\n{row("Y")}"
+    expect run_command("status db").stdout.starts_with("1 of 6 pages behind")
+  })
+}
+
 test "serve ends at once if a reply can't be written" with scenarios {
   with_tool(() => {
     _ = run_command("create db 1")

@@ -5,20 +5,42 @@ import ./inbox { Inbox }
 import ./page { PageNumber }
 import ./protocol { Request }
 import ./replies { Reply, Sheets }
-import ./store { Store, Unavailable }
+import ./store { Store, Turn, Unavailable }
 import ./traffic
+
+// This only matters while the input doesn't pause.
+const requests_per_turn = 100
 
 pub fn run(folder: Path) {
   var db = store.open(folder)
-  var inbox = Inbox(db.page_count())
+  var inbox = Inbox(db.page_count()), requests_since_turn = 0
   loop {
     batch = inbox.take_batch()
     answer_batch(edit db, batch)
     if inbox.is_finished() { break }
-    if batch.is_empty() { inbox.wait() }
+
+    requests_since_turn += batch.size
+    if batch.is_empty() {
+      requests_since_turn = 0
+      if take_turn(edit db) == :nothing_to_do { inbox.wait() }
+    } else if requests_since_turn >= requests_per_turn {
+      requests_since_turn -= requests_per_turn
+
+      // Heavy saves can make a checkpoint due every time, and then no page would be repaired.
+      if take_turn(edit db) == :checkpointed { _ = take_turn(edit db) }
+    }
   }
 
   db.close()
+}
+
+// Returns none if it couldn't repair a page.
+fn take_turn(edit db: Store) -> Turn? {
+  db.idle_turn() catch e {
+    if db.is_stopped { fail e }
+    io.print_error("pagestore: {e}")
+    none
+  }
 }
 
 // The requests from the first save to the last are answered together. The others have no sync to

@@ -1,5 +1,7 @@
 import sim
 import system { FakeDisk, FakeStdin, FakeStdout }
+import ./page { Change }
+import ./page_file { PageCount }
 
 with Fs, Disk, FileInfo, FileControl = FakeDisk.new(), Stdout, Console = FakeStdout.new()
 with Stdin = FakeStdin.new("")
@@ -42,4 +44,52 @@ test "input that can't be read isn't taken for its end" {
   store.create("db", 3)
   Stdin.read.answer_next(:failed(:other))
   expect serve("status\n") fails io.Error { reason: :other, .. }
+}
+
+// Leaves each room with a saved copy that has "A" for seat 0, and a "B" after it that's in the log.
+fn killed_store(rooms: PageCount) {
+  store.create("db", rooms)
+  var db = store.open("db")
+  db.commit(List.filled_by(rooms, room => Change { page: room, offset: 0, bytes: ['A'] }))
+  db.checkpoint()
+  db.commit(List.filled_by(rooms, room => Change { page: room, offset: 1, bytes: ['B'] }))
+}
+
+fn row(start: Str) -> Text { "ok {start.pad_end(120, '.')}" }
+
+test "a request doesn't wait for the backlog, which is left for the next run" {
+  killed_store(9)
+  expect serve("get 8 0\nstatus\n")
+    == [row("AB"), "ok 8 of 9 pages behind, and 540 bytes of log kept"]
+  expect store.open("db").backlog() == 8
+}
+
+test "input that never pauses still gets an idle turn for every 100 requests" {
+  killed_store(9)
+  request = each("status\n", "get 0 0\n", "save 0 0 0 C\n", "nonsense\n")
+  _ = serve("get 0 0\n" + request.repeat(549))
+  expect store.open("db").backlog() == 8 - 5
+}
+
+test "saves that make a checkpoint due at every turn don't keep the backlog from draining" {
+  set_time_limit(120s)
+  killed_store(4)
+  _ = serve("save{" 0 0 0 {"C".repeat(120)}".repeat(300)}\n".repeat(250))
+  expect store.open("db").backlog() == 3 - 2
+}
+
+test "a pause in the input is used to repair every page, and then serve rests" {
+  killed_store(9)
+  Stdin.after(1m, "status\n")
+  expect serve("") == ["ok 0 of 9 pages behind, and 270 bytes of log kept"]
+  expect Stdin.read.calls.size < 20
+}
+
+test "a failed write in an idle turn ends the run at once" {
+  killed_store(2)
+  store.open("db").close()  // The next restart writes nothing.
+  Disk.write_at.answer_next(:failed(:full))
+  Stdin.after(1m, "status\n")
+  expect serve("") fails io.Error { reason: :full, .. }
+  expect Stdout.out.is_empty() and Stdin.read.calls.size == 1
 }

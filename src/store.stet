@@ -60,7 +60,7 @@ pub type Store {
   wal: Wal,
   table: PageTable,
   since_checkpoint: Work = Work {},
-  is_stopped: Bool = false,
+  pub readonly is_stopped: Bool = false,
   _lock: io.Lock,
 }
   // A failed write, sync or removal stops the store, and is reported.
