@@ -3,6 +3,7 @@
 import io
 import sim
 import system { FakeDisk, FakeStdin, FakeStdout }
+import ./crashes { Fault }
 import ./full_recovery
 import ./page { Change }
 import ./serve
@@ -132,4 +133,121 @@ test "however the input is split or timed, the replies and sheets are those of a
 
   if damaged is some(room) and room < 3 { flip_bit(room) }
   expect stored_sheets() == model.sheets
+}
+
+fn save(rooms: [Room], seat: Seat, question: Question, letters: Letters) -> Line {
+  :save(rooms.map(room => Group { room, seat, question, letters }))
+}
+
+// The lines of each burst come together. Each save that isn't refused changes some answer.
+fn bursts() -> List<List<Line>> {
+  [
+    [save([0], :first, :first, :several), :get(0, :first), save([0, 1], :last, :last, :one)],
+    [:get(1, :last), save([1, 3], :first, :first, :dot), save([2, 1], :first, :second, :one)],
+    [save([0, 1, 2], :first, :first, :dot), :nonsense, save([2], :last, :first, :several)],
+  ]
+}
+
+// Hands over a burst at each of serve's reads, with two pauses after it.
+type Sender { bursts: List<List<Line>>, reads: Int = 0 }
+
+Sender is Stdin {
+  fn read(edit self, _max_bytes: Int) -> Stdin.read {
+    @reads += 1
+    if @reads % 3 != 1 { return :canceled }
+    if @bursts.is_empty() { return :closed }
+    :ok(copy @bursts.remove(0).map(line => line.text()).join("").bytes)
+  }
+
+  forward read_into, open_file, stat_file
+}
+
+// Returns false if it failed.
+fn send(take sending: List<List<Line>>) -> Bool {
+  Stdout.out = []
+  with Stdin = Sender { bursts: sending } { serve.run("db") } catch _ { return false }
+  true
+}
+
+fn Line.is_refused_by(self, reply: Str) -> Bool {
+  rooms: List<Room> = match self {
+    :save(groups) => groups.map(group => group.room)
+    :get(room, _) => [room]
+    :nonsense | :blank => []
+  }
+
+  rooms.any(room => reply == "error room {room} unavailable")
+}
+
+// Checks the replies that were sent, and returns the lines that got none. A failed read may have
+// made a room unavailable, and then its line has to have changed nothing.
+fn Model.check_replies(edit self, lines: [Line], may_fail_reads: Bool) -> List<Line> {
+  replies = printed()
+  for at, reply in replies.lines() {
+    if may_fail_reads and lines[at].is_refused_by(reply) { continue }
+    expect "{reply}\n" == @reply(lines[at])
+  }
+
+  copy lines[replies.count("\n")..]
+}
+
+// The store has to hold the saves up to some line, and sending the rest again has to finish the
+// job.
+fn Model.check_and_resend(edit self, unanswered: [Line]) {
+  stored = stored_sheets()
+  var is_found = stored == @sheets
+  for line in unanswered {
+    _ = @reply(line)
+    if stored == @sheets { is_found = true }
+  }
+
+  expect is_found
+  expect send([copy unanswered])
+  expect stored_sheets() == @sheets
+}
+
+test "after a fault at any write, the store has the saves up to some line, and all that got ok" {
+  set_time_limit(120s)
+  fault = each(Fault.all)
+  seed = each(0..3)
+  Disk.garbles_torn_writes = true
+  for delay in 0..1000 {
+    var model = killed_store()
+    match fault {
+      :power_cut => Disk.power_loss_after = delay
+      :kill => Disk.failing_changes = [delay] + List.filled(20, 0)  // No cleanup gets through.
+      :failed_change => Disk.failing_changes = [delay]
+      :failed_sync => Disk.syncs_before_failure = delay
+    }
+
+    has_finished = send(bursts())
+    was_fault_met = not has_finished or (fault is :failed_change and Disk.failing_changes == [])
+    Disk.failing_changes = []
+    Disk.syncs_before_failure = none
+    if fault is :power_cut or seed > 0 { Disk.restart(seed * 1000 + delay) }
+
+    unanswered = model.check_replies(bursts().join([]), may_fail_reads: fault is :power_cut)
+    expect unanswered.is_empty() or not has_finished
+    model.check_and_resend(unanswered)
+    if not was_fault_met { break }
+    expect delay < 999
+  }
+}
+
+test "whichever call fails, even a read, each reply is true and no save is kept in part" {
+  set_time_limit(120s)
+  for delay in 0..1000 {
+    var model = killed_store()
+    Disk.failing_calls = [delay]
+    has_finished = send(bursts())
+    was_fault_met = Disk.failing_calls.is_empty()
+    Disk.failing_calls = []
+    Disk.restart(delay)
+
+    unanswered = model.check_replies(bursts().join([]), may_fail_reads: was_fault_met)
+    expect unanswered.is_empty() or not has_finished
+    model.check_and_resend(unanswered)
+    if not was_fault_met { break }
+    expect delay < 999
+  }
 }

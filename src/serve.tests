@@ -93,3 +93,15 @@ test "a failed write in an idle turn ends the run at once" {
   expect serve("") fails io.Error { reason: :full, .. }
   expect Stdout.out.is_empty() and Stdin.read.calls.size == 1
 }
+
+test "a page that fails only when the commit reads it again refuses just its own lines" {
+  killed_store(3)
+  var db = store.open("db")
+  db.finish_recovery()
+  lines = ["save 0 0 2 C", "save 2 0 2 C 1 0 2 C", "get 2 0", "save 2 0 0 D"]
+  Disk.failing_calls = [5]  // Each of the three pages is read once, and then two of them again.
+  answer(edit db, lines.filter_map(line => protocol.parse(line, 3)))
+  expect Stdout.out.utf8_lossy() == "ok\nerror room 1 unavailable\n{row("AB")}\nok\n"
+  expect List.filled_by(3, room => traffic.draw_row(db.read(room).body[..3]))
+    == ["ABC", "AB.", "DB."]
+}
