@@ -105,3 +105,10 @@ test "a page that fails only when the commit reads it again refuses just its own
   expect List.filled_by(3, room => traffic.draw_row(db.read(room).body[..3]))
     == ["ABC", "AB.", "DB."]
 }
+
+test "10,000 saves take 500 syncs at most, even while a backlog is being repaired" {
+  set_time_limit(120s)
+  killed_store(600)
+  saves = List.filled_by(10_000, n => "save {n * 7 % 600} {n % 34} {n % 120} C\n")
+  expect syncs_to_serve(saves.join("")) <= 500
+}
