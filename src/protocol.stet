@@ -23,6 +23,12 @@ pub fn Request.rooms(self) -> List<PageNumber> {
 
 // `line` comes without its ending. Returns none if it's blank.
 pub fn parse(line: [u8], rooms: Size) -> Request? {
+  // No line can reach a room that isn't there, or spill from one seat into the next.
+  claim if result is some(:get(room, _)) { room < rooms }
+  claim if result is some(:save(changes)) {
+    every change in changes { is_in_one_seat(change, rooms) }
+  }
+
   if line.size > max_line_bytes { return :mistaken(:bad_request) }
 
   words = line.split(' ').filter(word => not word.is_empty())
@@ -40,6 +46,12 @@ pub fn parse(line: [u8], rooms: Size) -> Request? {
   }
 
   :mistaken(:bad_request)
+}
+
+spec fn is_in_one_seat(change: Change, rooms: Int) -> Bool {
+  change.page < rooms
+    and change.offset < 34 * 120
+    and change.offset % 120 + change.bytes.size <= 120
 }
 
 fn is_number(word: [u8]) -> Bool { word.all(byte => byte.is_digit()) }

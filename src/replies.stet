@@ -11,9 +11,61 @@ pub type Sheets = Map<PageNumber, Page>
 // The replies may only be sent once the changes are durable.
 pub data Outcome { replies: List<Reply> = [], changes: List<Change> = [] }
 
+// The changes of each save whose rooms are all available, in order.
+spec fn accepted(requests: [Request], sheets: Sheets) -> [Change] {
+  last = requests.last() else return []
+  before = accepted(requests[..requests.size - 1], sheets)
+  if last is :save(changes) and are_available(changes, sheets) { before + changes } else { before }
+}
+
+spec fn are_available(changes: [Change], sheets: Sheets) -> Bool {
+  every change in changes { sheets.has(change.page) }
+}
+
+// A byte of a room is what the latest change that covers it says, or else what it `was`.
+spec fn byte_after(changes: [Change], room: Int, at: Int, was: u8) -> u8 {
+  latest = changes.last() else return was
+  before = byte_after(changes[..changes.size - 1], room, at, was)
+  if latest.page == room { latest.bytes.get(at - latest.offset) else before } else { before }
+}
+
+// `earlier` has the changes that were accepted before this request.
+spec fn is_right(reply: Reply, request: Request, earlier: [Change], sheets: Sheets) -> Bool {
+  match request {
+    :save(changes) => if are_available(changes, sheets) {
+      reply is :saved
+    } else {
+      reply is :unavailable(room) and not sheets.has(room) and any first, change in changes {
+        change.page == room and are_available(changes[..first], sheets)
+      }
+    }
+    :get(room, seat) => if sheets.get(room) is some(sheet) {
+      reply is :row(answers) and answers.size == 120 and every question in 0..120 {
+        at = seat * 120 + question
+        answers[question] == byte_after(earlier, room, at, sheet.body[at])
+      }
+    } else {
+      reply == :unavailable(room)
+    }
+    :status => reply is :status
+    :mistaken(mistake) => reply == :mistaken(mistake)
+  }
+}
+
 pub fn work_out(requests: [Request], sheets: Sheets) -> Outcome {
+  proved require every room, sheet in sheets { sheet.number == room }
+  claim result.changes == accepted(requests, sheets)
+  claim result.replies.size == requests.size and every at, request in requests {
+    is_right(result.replies[at], request, accepted(requests[..at], sheets), sheets)
+  }
+
   var replies = List<Reply>(), changes = List<Change>()
-  for request in requests {
+  for done, request in requests {
+    invariant changes == accepted(requests[..done], sheets)
+    invariant replies.size == done and every at in 0..done {
+      is_right(replies[at], requests[at], accepted(requests[..at], sheets), sheets)
+    }
+
     if request.rooms().first_where(room => not sheets.has(room)) is some(room) {
       replies.push(:unavailable(room))
       continue
@@ -37,7 +89,15 @@ pub fn work_out(requests: [Request], sheets: Sheets) -> Outcome {
 }
 
 fn with_changes(take sheet: Page, changes: [Change]) -> Page {
-  for change in changes {
+  claim every at in 0..page.body_size {
+    result.body[at] == byte_after(changes, (old sheet).number, at, (old sheet).body[at])
+  }
+
+  for done, change in changes {
+    invariant sheet.number == (old sheet).number and every at in 0..page.body_size {
+      sheet.body[at] == byte_after(changes[..done], sheet.number, at, (old sheet).body[at])
+    }
+
     if change.page == sheet.number { sheet.apply(change) }
   }
 

@@ -12,6 +12,11 @@ import ./traffic
 const requests_per_turn = 100
 
 pub fn run(folder: Path) {
+  // The claims on `answer` cover every commit and every reply.
+  claim never uses Store.commit except [answer]
+  claim never uses send except [answer]
+  claim never uses Stdout except [send]
+
   var db = store.open(folder)
   var inbox = Inbox(db.page_count()), requests_since_turn = 0
   loop {
@@ -46,6 +51,10 @@ fn take_turn(edit db: Store) -> Turn? {
 // The requests from the first save to the last are answered together. The others have no sync to
 // share, so they go one at a time, and hold up nobody who's ahead of them.
 fn answer_batch(edit db: Store, batch: [Request]) {
+  // Requests that have been taken wait for no more input, and for no background work.
+  claim never uses Stdin
+  claim Store.idle_turn never called and Store.finish_recovery never called
+
   last_save = batch.find_last_where(request => request is :save(_))
   var done = 0
   while done < batch.size {
@@ -57,8 +66,22 @@ fn answer_batch(edit db: Store, batch: [Request]) {
 
 // The saves go in one commit, so they share a sync, and a crash keeps all of them or none.
 fn answer(edit db: Store, requests: [Request]) {
+  // Replies are sent only once the changes that go with them are committed, and then just once.
+  claim before send(_, sending) {
+    last replies.work_out(asked, _) returned outcome
+      and asked == requests
+      and sending == outcome.replies
+      and last Store.commit(_, changes) returned _
+      and changes == outcome.changes
+  }
+
+  claim before Store.commit(_, _) { not Store.commit returned _ }
+  claim if succeeds { send.calls.size == 1 and send returned _ }
+
   var sheets = read_sheets(edit db, requests)
   loop {
+    invariant every room, sheet in sheets { sheet.number == room }
+
     outcome = replies.work_out(requests, sheets)
 
     // A commit reads its pages again, and one of them may fail this time.
@@ -72,6 +95,14 @@ fn answer(edit db: Store, requests: [Request]) {
 }
 
 fn read_sheets(edit db: Store, requests: [Request]) -> Sheets {
+  claim if succeeds {
+    every room, sheet in result { sheet.number == room }
+  }
+
+  claim before Store.fetch(_, room) {
+    any request in requests { request.rooms().has(room) }
+  }
+
   var sheets = Sheets(), tried = Set<PageNumber>()
   for request in requests {
     for room in request.rooms() {

@@ -338,6 +338,11 @@ pub fn Store.commit(edit self, changes: [Change]) {
     }
   }
 
+  // A commit that's refused for one of its pages changes nothing, and the store goes on.
+  claim if fails Unavailable { .. } {
+    Wal.append never called and keeps_commits(old @table, @table) and not @is_stopped
+  }
+
   // What it logs and writes is each page's history, with these changes added in order.
   claim before Wal.append(_, logged) { are_right_records(logged, old @table, changes) }
   claim before PageFile.write(_, written) {
