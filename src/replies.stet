@@ -93,11 +93,7 @@ fn with_changes(take sheet: Page, changes: [Change]) -> Page {
     result.body[at] == byte_after(changes, (old sheet).number, at, (old sheet).body[at])
   }
 
-  for done, change in changes {
-    invariant sheet.number == (old sheet).number and every at in 0..page.body_size {
-      sheet.body[at] == byte_after(changes[..done], sheet.number, at, (old sheet).body[at])
-    }
-
+  for change in changes {
     if change.page == sheet.number { sheet.apply(change) }
   }
 

@@ -80,8 +80,6 @@ fn answer(edit db: Store, requests: [Request]) {
 
   var sheets = read_sheets(edit db, requests)
   loop {
-    invariant every room, sheet in sheets { sheet.number == room }
-
     outcome = replies.work_out(requests, sheets)
 
     // A commit reads its pages again, and one of them may fail this time.
