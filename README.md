@@ -2,12 +2,61 @@
 
 A page store that accepts work right after scanning its log. The scan only learns which pages are
 behind and where their missing changes are. A page is repaired when a request first needs it, and
-idle turns repair the rest. The command replays a school district's made-up answers against it,
-with kills.
-
-## Running it
+idle turns repair the rest. The command serves a school district's answers from it, or replays
+made-up ones with kills.
 
     stet build -o tmp/pagestore
+
+## A district's day
+
+Make a store, and serve it. Each line of input is a request, and gets one line in reply. The rows of
+120 characters are shortened here.
+
+    $ tmp/pagestore create tmp/district 2000
+    Created a store of 2,000 rooms.
+    $ tmp/pagestore serve tmp/district
+    save 7 0 0 ABCD
+    ok
+    save 7 0 1 .Z 1500 33 0 C
+    ok
+    get 7 0
+    ok A.ZD........
+
+Now kill it, with `kill -9` from another terminal, and serve again. It takes requests as soon as it
+has scanned the log, and repairs the rest while none is waiting.
+
+    $ tmp/pagestore status tmp/district
+    2 of 2,000 pages behind, and 94 bytes of log kept
+    $ printf 'get 7 0\nget 1500 33\nget 2000 0\n' | tmp/pagestore serve tmp/district
+    ok A.ZD........
+    ok C...........
+    error out of range
+
+| Request | Reply |
+|-|-|
+| `save ROOM SEAT QUESTION LETTERS`, and any more such groups | `ok`, once all of it is durable |
+| `get ROOM SEAT` | `ok` and the seat's 120 answers, with every earlier save in them |
+| `status` | `ok` and the line that the `status` command prints |
+
+A room has 34 seats, and numbers count from 0. The letters, A to Z, go to that question and the ones
+after it, and a dot clears an answer. A refused request changes nothing, and gets the first of these
+that applies:
+
+1. `error bad request`, for any other form, a line of over 65,536 bytes, or a last request with no
+   newline.
+2. `error out of range`, for no such room, seat or question.
+3. `error room 7 unavailable`, if that room's page is damaged or can't be read.
+
+A sender may wait for each reply, or send many lines at once and read the replies as they come.
+Saves that are waiting together share a sync. After a kill, a power cut or a disk failure, the store
+holds the saves up to some line, including all that got `ok`, so resend from the first unanswered
+line. Some of those saves may be there already, and a resent `get` then sees them.
+
+At the end of its input, `serve` closes the store and exits with 0. If the store stops, or a reply
+can't be written, it says why and exits with 1.
+
+## Replaying made-up traffic
+
     tmp/pagestore replay tmp/lazy           # 40 requests and two kills, in a new store
     tmp/pagestore replay tmp/full --full    # the same, but finishing each recovery before opening
 
@@ -69,6 +118,9 @@ Each store draws a random 32-bit salt, and every file is tied to it. The checkpo
 `pages` begins with a label that repeats it, and it seeds the checksums of the log and the bookmark.
 Two stores have the same salt by a chance of one in four billion.
 
+`serve` is src/serve.stet. It takes a batch of the requests that are waiting (src/inbox.stet), reads
+their pages, works out the replies and changes (src/replies.stet), commits once, and then replies.
+
 ## What's proved
 
 **Reads and commits**
@@ -79,7 +131,8 @@ Two stores have the same salt by a chance of one in four billion.
   the pages and records that came from the files were right. On the same condition, each page that
   a repair or a commit writes is right. So is each record that a commit logs.
 - A commit succeeds only after the log has been given all of its changes, and has synced its write.
-  None of its changes goes to the page file before that.
+  None of its changes goes to the page file before that. One that's refused because a page is
+  unavailable has logged nothing, and the store goes on.
 
 **A request works only on its own pages**
 - Opening a store reads only the checkpoint, the log, the bookmark and the label of `pages`. It
@@ -115,6 +168,17 @@ Two stores have the same salt by a chance of one in four billion.
   refuses it if its end is missing. Refusing one that has lost its start or its middle is only
   tested.
 
+**Serving**
+- A line that's taken as a save changes only rooms that exist, and each of its groups stays within
+  one seat. Which lines are taken, and what they're taken to mean, is only tested.
+- For requests that are answered together, and given the pages that were read for them: the changes
+  are those of each save whose rooms are all available, whole and in order. Just those saves get
+  `ok`, and another names its first unavailable room. A `get` has each answer from the latest of
+  those saves before it, or else from its page. Turning a reply into its line is only tested.
+- Those replies are sent only after those changes have been committed, and they're committed once at
+  most. `serve` commits and prints nothing else.
+- Once a batch has been taken, it's answered with no more input and no idle turn.
+
 **The replay** says that every room holds the acknowledged answers only after it has compared each
 room's sheet with its own list of them.
 
@@ -143,6 +207,12 @@ at the end every page, with the answers that were acknowledged.
   file. src/wrong_files.tests tries each file in turn after random work and faults, and
   test/wrong_files.py does so through the commands. The crash tests show that no sound store is
   refused.
+- That `serve`'s replies and sheets are those of one request at a time, however its input is split
+  or timed, and that after a fault it holds the saves up to some line, with all that got `ok`.
+  src/senders.tests compares it with a plain list, with a fault at each write and at each file call.
+  test/serve.py does so with real SIGKILLs.
+- That `serve` takes the requests that are waiting without waiting for more, shares syncs, takes its
+  idle turns and then rests.
 - The line about dropped bytes, and the exit status on a full disk.
 - The replay's waits, their median and the longest, on a clock that the tests move. Its list of
   acknowledged answers and the fingerprint are only tested too.
