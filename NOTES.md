@@ -59,7 +59,7 @@ None.
   very large. A `get` or a `status` between two of their saves is answered once that's durable, and
   such a `status` counts all of it. If a page fails to read, its room is unavailable to all of them.
 - A line of over 65,536 bytes is a bad request even if it's all spaces. A shorter run of spaces with
-  no newline at the end of the input gets no reply. A tab, or a CR with no LF after it, isn't a space.
+  no newline at the end of the input gets no reply. A tab, or a CR with no LF next, isn't a space.
 - Refused requests count toward the 100 after which `serve` takes an idle turn. If that turn makes a
   checkpoint, it takes another, so that heavy saves can't keep the backlog from draining.
 - While it rests, `serve` doesn't retry a page that it couldn't read. It does after the next input.

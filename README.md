@@ -210,7 +210,7 @@ at the end every page, with the answers that were acknowledged.
 - That `serve`'s replies and sheets are those of one request at a time, however its input is split
   or timed, and that after a fault it holds the saves up to some line, with all that got `ok`.
   src/senders.tests compares it with a plain list, with a fault at each write and at each file call.
-  test/serve.py does so with real SIGKILLs.
+  test/serve.py kills it with real SIGKILLs, and resends.
 - That `serve` takes the requests that are waiting without waiting for more, shares syncs, takes its
   idle turns and then rests.
 - The line about dropped bytes, and the exit status on a full disk.
