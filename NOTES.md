@@ -1,7 +1,10 @@
 # Notes
 
 ## Open questions
-None.
+- Should a `progress` stop the store if it can't read a copy that no checkpoint has saved? It does,
+  as a `get` does, so later requests get no reply, though the ticket says that their replies don't
+  depend on it. If it went on, the next checkpoint would release the records that can rebuild that
+  page, against rule 2.
 
 ## Rules that must always hold
 1. No request ever sees a page that is missing a committed change.
@@ -20,6 +23,9 @@ None.
 10. However `serve`'s input is split or timed, the sheets and replies, apart from `status`, are
     those of one request at a time on a fully recovered store.
 11. A refused request changes no answer, and no reply is held back to wait for more input.
+12. A `progress` request leaves every file, every answer and the backlog as they were.
+13. Every other request, apart from `status`, gets the same reply with or without `progress` lines
+    around it, unless the store has to stop for rule 2.
 
 ## Other rules
 - A store has a fixed number of pages, each with 4,080 bytes of data, and takes 8 KB of disk for
@@ -56,8 +62,10 @@ None.
   restart, idle turn or earlier request that was in the way. The time between requests is skipped.
 - `status` repairs nothing, but like any restart it may copy the last commit to a new log file.
 - In `serve`, up to 100 requests that are waiting together share one commit, or fewer if they're
-  very large. A `get` or a `status` between two of their saves is answered once that's durable, and
-  such a `status` counts all of it. If a page fails to read, its room is unavailable to all of them.
+  very large. Any request between two of their saves is answered once that's durable, and such a
+  `status` counts all of it. If a page fails to read, its room is unavailable to all of them.
+- A `progress` counts every committed answer, even if the room's page is behind. It then replays the
+  missing changes in memory, and does so again each time until something repairs that page.
 - A line of over 65,536 bytes is a bad request even if it's all spaces. A shorter run of spaces with
   no newline at the end of the input gets no reply. A tab, or a CR with no LF next, isn't a space.
 - Refused requests count toward the 100 after which `serve` takes an idle turn. If that turn makes a
