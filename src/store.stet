@@ -217,6 +217,34 @@ pub fn Store.missing_changes(self, number: PageNumber) -> Size {
 
 pub fn Store.log_bytes(self) -> Int { @wal.kept_bytes() }
 
+// Returns the page with every committed change in it. If it's behind, the changes that it lacks are
+// replayed only in memory, so it stays behind.
+pub fn Store.peek(edit self, number: PageNumber) -> Page {
+  if @is_stopped { fail Refusal.stopped }
+  if number >= @page_count() { fail Refusal.no_such_page(number) }
+
+  Entry { saved, newest, .. } = @table.entries[number]
+  var contents = @pages.read(number, newest) catch e {
+    // A restart can rebuild an unsaved copy, unless a checkpoint releases its records first.
+    if newest != saved { @is_stopped = true }
+    fail e
+  }
+
+  for done, place in @table.entries[number].missing {
+    invariant contents.version == newest.version + done
+    invariant every history: History {
+      if has_read_only(history) { history.agrees_with_page(contents) }
+    }
+
+    Record { version, change } = @wal.read(place)
+    if change.page != number or version != contents.version + 1 { fail Damaged.log(place.position) }
+
+    contents.apply(change)
+  }
+
+  contents
+}
+
 // Returns the page with every committed change in it, and repairs it first if it's behind.
 pub fn Store.read(edit self, number: PageNumber) -> Page {
   claim if succeeds {
@@ -255,31 +283,8 @@ pub fn Store.read(edit self, number: PageNumber) -> Page {
     @is_stopped or wanted == (old @table.entries)[asked].saved
   }
 
-  if @is_stopped { fail Refusal.stopped }
-  if number >= @page_count() { fail Refusal.no_such_page(number) }
-
-  Entry { saved, newest, .. } = @table.entries[number]
-  var contents = @pages.read(number, newest) catch e {
-    // A restart can rebuild an unsaved copy, unless a checkpoint releases its records first.
-    if newest != saved { @is_stopped = true }
-    fail e
-  }
-
+  contents = @peek(number)
   if @table.entries[number].is_behind() {
-    for done, place in @table.entries[number].missing {
-      invariant contents.version == newest.version + done
-      invariant every history: History {
-        if has_read_only(history) { history.agrees_with_page(contents) }
-      }
-
-      Record { version, change } = @wal.read(place)
-      if change.page != number or version != contents.version + 1 {
-        fail Damaged.log(place.position)
-      }
-
-      contents.apply(change)
-    }
-
     @is_stopped = true
     @write(contents)
     @is_stopped = false

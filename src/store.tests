@@ -45,6 +45,19 @@ test "a restart reads no page, and a request repairs only its own" {
   expect store.missing_changes(1) == 1 and store.missing_changes(2) == 1
 }
 
+test "a peek sees the changes that a page lacks, and leaves it behind" {
+  killed_store()
+  var store = open("db", tiny)
+  changes_before = Disk.changes_tried
+  seen = List.filled_by(4, number => store.peek(number))
+  expect seen[0].body.starts_with("aB\0")
+  expect store.peek(4) fails Refusal.no_such_page(4)
+  expect Disk.changes_tried == changes_before and store.backlog() == 3
+
+  expect store.turns(4) == [:repaired(0), :repaired(1), :checkpointed, :repaired(2)]
+  expect seen == List.filled_by(4, number => store.read(number))
+}
+
 fn bytes_read() -> Int {
   Fs.read.calls.sum(call => if call.result is some(:ok(bytes)) { bytes.size } else { 0 })
     + bytes_read_in_place()
@@ -239,7 +252,12 @@ test "an unsaved copy that's found damaged stops the store, so a restart can reb
   var store = open("db", tiny)
   store.commit([put(0, 0, "a")])
   Fs.files["db/pages"][in_page_0] ^= 1
-  expect store.read(0) fails Damaged.page(0)
+  if each(true, false) {
+    expect store.read(0) fails Damaged.page(0)
+  } else {
+    expect store.peek(0) fails Damaged.page(0)
+  }
+
   expect store.close() fails Refusal.stopped
 
   var again = open("db", tiny)
@@ -261,6 +279,7 @@ fn Store.work(edit self, job: Job) {
 fn expect_stopped(take store: Store) {
   changes_before = Disk.changes_tried
   for job in Job.all { expect store.work(job) fails Refusal.stopped }
+  expect store.peek(0) fails Refusal.stopped
   expect store.close() fails Refusal.stopped
   expect Disk.changes_tried == changes_before
 }
