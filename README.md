@@ -36,6 +36,7 @@ has scanned the log, and repairs the rest while none is waiting.
 |-|-|
 | `save ROOM SEAT QUESTION LETTERS`, and any more such groups | `ok`, once all of it is durable |
 | `get ROOM SEAT` | `ok` and the seat's 120 answers, with every earlier save in them |
+| `progress ROOM` | `ok` and 34 numbers: how many questions hold a letter, for each seat in order |
 | `status` | `ok` and the line that the `status` command prints |
 
 A room has 34 seats, and numbers count from 0. The letters, A to Z, go to that question and the ones

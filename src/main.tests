@@ -3,6 +3,7 @@ import server/scenarios {
   CommandResult, becomes_true, check_all_or_nothing, check_concurrent, read_file_bytes, run_command,
   start_command, wait, write_file,
 }
+import sim
 
 fn with_tool(scene: fn()) { scenarios.run(main, autostart: false, scene) }
 
@@ -230,6 +231,55 @@ test "a killed store is served at once, with the changes that its pages lack" wi
         + "\n"
 
     expect run_command("recover db").stdout == "Repaired 0 pages.\nFingerprint: c21655a6\n"
+  })
+}
+
+// The reply to a `progress` of a room where just these seats have these counts.
+fn counts(by_seat: [(Int, Int)]) -> Text {
+  var all = List.filled(34, 0)
+  for (seat, count) in by_seat { all[seat] = count }
+  "ok{all.map(count => " {count}").join("")}\n"
+}
+
+test "a dashboard sees how far each seat has got" with scenarios {
+  with_tool(() => {
+    expect run_command("create db 3").exit_code == 0
+    blank = counts([])
+    room_0 = counts([(0, 3), (33, 1)])
+    room_2 = counts([(5, 120)])
+    morning = "progress 0\nsave 0 0 0 ABCD 0 33 119 Z\nprogress 0\n"
+      + "save 0 0 1 C.D 2 5 0 {"AB".repeat(60)}\nprogress 0\nprogress 1\nprogress 2\n"
+    expect served(morning) == "{blank}ok\n{counts([(0, 4), (33, 1)])}ok\n{room_0}{blank}{room_2}"
+
+    status = "ok 0 of 3 pages behind, and 0 bytes of log kept\n"
+    expect served("status\n  progress   02 \r\nprogress 0\nstatus\n")
+      == "{status}{room_2}{room_0}{status}"
+
+    bad = "error bad request\n"
+    afternoon = "progress\nprogress 0 0\nprogress 9 9\nprogress -1\nPROGRESS 0\nprogress 3\n"
+      + "progress 99999999999999999999999\nsave 1 0 0 A 3 0 0 A\nprogress 1\nprogress 1"
+    expect served(afternoon) == bad.repeat(5) + "error out of range\n".repeat(3) + blank + bad
+    expect run_command("recover db").stdout == "Repaired 0 pages.\nFingerprint: 6a78cf52\n"
+  })
+}
+
+test "a progress counts the same before a recovery as after it" with scenarios {
+  sim.set_max_delay(0ms)  // A late read would look like a pause, and idle turns would repair both.
+  with_tool(() => {
+    _ = run_command("replay db --rooms 2 --earlier 3000 --requests 0 --kills 0 --leave-killed")
+    others = "18 24 22 25 25 18 26 15 15 16 20 17 16 20 18 18 23 20 15 20 18 24 20 19 22 13 22 14 "
+      + "18 15 22 17 20"
+    expect served("progress 1\n") == "ok 25 {others}\n"
+
+    expect run_command("recover db").stdout == "Repaired 2 pages.\nFingerprint: 69f6b3ab\n"
+    expect served("progress 1\nget 1 0\nsave 1 0 0 {".".repeat(120)}\nprogress 1\n")
+      == """
+        ok 25 {others}
+        ok ...B...AAAA.A.........C........BAA..DD.AC.........D.............B..B.....D....B.....A............D.D....D.C.D...........
+        ok
+        ok 0 {others}
+        """
+        + "\n"
   })
 }
 

@@ -10,13 +10,18 @@ pub table Mistake | message: Str {
   out_of_range    | "out of range"
 }
 
-pub type Request = save(List<Change>) | get(PageNumber, Seat) | status | mistaken(Mistake)
+pub type Request =
+  | save(List<Change>)
+  | get(PageNumber, Seat)
+  | progress(PageNumber)
+  | status
+  | mistaken(Mistake)
 
 // The rooms that it names, in the order of its line.
 pub fn Request.rooms(self) -> List<PageNumber> {
   match self {
     :save(changes) => changes.map(change => change.page)
-    :get(room, _) => [room]
+    :get(room, _) | :progress(room) => [room]
     :status | :mistaken(_) => []
   }
 }
@@ -39,6 +44,11 @@ pub fn parse(line: [u8], rooms: Size) -> Request? {
   if verb == "status" and rest.is_empty() { return :status }
   if verb == "get" and rest.size == 2 and rest.all(is_number) {
     return parse_get(rest, rooms) else :mistaken(:out_of_range)
+  }
+
+  if verb == "progress" and rest.size == 1 and is_number(rest[0]) {
+    room = number_below(rooms, rest[0]) else return :mistaken(:out_of_range)
+    return :progress(room)
   }
 
   if verb == "save" and not rest.is_empty() and rest.chunks(4).all(is_group) {

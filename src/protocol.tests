@@ -4,6 +4,7 @@ test "a request's words may have any spaces around them, and its numbers leading
   expect in_3_rooms("status") == :status and in_3_rooms(" status  ") == :status
   expect in_3_rooms("  get  2  033 ") == :get(2, 33)
   expect in_3_rooms("get {"0".repeat(100)}1 0") == :get(1, 0)
+  expect in_3_rooms("  progress   02 ") == :progress(2)
   expect in_3_rooms("") is none and in_3_rooms("   ") is none
 }
 
@@ -39,6 +40,13 @@ test "any other form is a bad request, even if a number is out of range too" {
     "get 9 x",
     "get\t0 0",
     "GET 0 0",
+    "progress",
+    "progress 0 0",
+    "progress 9 9",
+    "progress -1",
+    "progress +1",
+    "progress\t0",
+    "PROGRESS 0",
     "status now",
     "statu",
     "\t",
@@ -55,6 +63,8 @@ test "a room, a seat or a question is out of range, however large it is" {
     "get 0 34",
     "get {huge} 0",
     "get 0 {huge}",
+    "progress 3",
+    "progress {huge}",
     "save 3 0 0 A",
     "save 0 34 0 A",
     "save 0 0 120 A",

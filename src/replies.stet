@@ -1,9 +1,15 @@
 // What each request gets, and what it changes, given the sheets that could be read.
 import ./page { Change, Page, PageNumber }
 import ./protocol { Mistake, Request }
-import ./traffic { questions }
+import ./traffic { Seat, questions, seats }
 
-pub type Reply = saved | row(List<u8>) | status | mistaken(Mistake) | unavailable(PageNumber)
+pub type Reply =
+  | saved
+  | row(List<u8>)
+  | counts(List<Size>)
+  | status
+  | mistaken(Mistake)
+  | unavailable(PageNumber)
 
 // A room that isn't here is unavailable.
 pub type Sheets = Map<PageNumber, Page>
@@ -29,6 +35,12 @@ spec fn byte_after(changes: [Change], room: Int, at: Int, was: u8) -> u8 {
   if latest.page == room { latest.bytes.get(at - latest.offset) else before } else { before }
 }
 
+// How many of a seat's questions hold a letter, once these changes are made.
+spec fn letters_after(changes: [Change], sheet: Page, seat: Seat) -> Int {
+  range_list(seat * 120, seat * 120 + 120)
+    .count(at => byte_after(changes, sheet.number, at, sheet.body[at]).is_letter())
+}
+
 // `earlier` has the changes that were accepted before this request.
 spec fn is_right(reply: Reply, request: Request, earlier: [Change], sheets: Sheets) -> Bool {
   match request {
@@ -44,6 +56,13 @@ spec fn is_right(reply: Reply, request: Request, earlier: [Change], sheets: Shee
         at = seat * 120 + question
         answers[question] == byte_after(earlier, room, at, sheet.body[at])
       }
+    } else {
+      reply == :unavailable(room)
+    }
+    :progress(room) => if sheets.get(room) is some(sheet) {
+      reply is :counts(counts)
+        and counts.size == 34
+        and every seat in 0..34 { counts[seat] == letters_after(earlier, sheet, seat) }
     } else {
       reply == :unavailable(room)
     }
@@ -80,6 +99,7 @@ pub fn work_out(requests: [Request], sheets: Sheets) -> Outcome {
         sheet = with_changes(sheets[room], changes)
         :row(sheet.body[seat * questions..][..questions])
       }
+      :progress(room) => :counts(count_letters(with_changes(sheets[room], changes)))
       :status => :status
       :mistaken(mistake) => :mistaken(mistake)
     })
@@ -98,4 +118,11 @@ fn with_changes(take sheet: Page, changes: [Change]) -> Page {
   }
 
   sheet
+}
+
+// Has a count for each seat.
+fn count_letters(sheet: Page) -> List<Size> {
+  List.filled_by(seats, seat => {
+    sheet.body[seat * questions..][..questions].count(answer => answer.is_letter())
+  })
 }

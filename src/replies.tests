@@ -25,3 +25,29 @@ test "a request is refused whole for its first unavailable room, and the others 
     changes: [Change { page: 0, offset: 1, bytes: ['B'] }],
   }
 }
+
+fn counts(first_seats: [Size]) -> Reply {
+  :counts(List.filled_by(34, seat => first_seats.get(seat) else 0))
+}
+
+test "a progress counts the letters that the saves before it leave in its room" {
+  lines: List<Text> = [
+    "progress 1",
+    "save 1 1 0 ABC 1 0 119 X 0 1 5 X",
+    "progress 1",
+    "save 1 1 1 Z.. 1 2 0 A",
+    "save 1 3 0 A 2 0 0 A",
+    "progress 1",
+    "progress 2",
+  ]
+
+  expect outcome(lines, [0, 1]).replies == [
+    counts([]),
+    :saved,
+    counts([1, 3]),
+    :saved,
+    :unavailable(2),
+    counts([1, 2, 1]),
+    :unavailable(2),
+  ]
+}

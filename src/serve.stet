@@ -101,11 +101,18 @@ fn read_sheets(edit db: Store, requests: [Request]) -> Sheets {
     any request in requests { request.rooms().has(room) }
   }
 
+  // A `progress` only looks, so a room is repaired only if another kind of request names it.
+  var to_repair = Set<PageNumber>()
+  for request in requests {
+    if request is not :progress(_) { to_repair.extend(request.rooms()) }
+  }
+
   var sheets = Sheets(), tried = Set<PageNumber>()
   for request in requests {
     for room in request.rooms() {
       if tried.add(room) {
-        sheets[room] = db.fetch(room) catch Unavailable { .. } { continue }
+        may_repair = to_repair.has(room)
+        sheets[room] = db.fetch(room, may_repair) catch Unavailable { .. } { continue }
       }
     }
   }
@@ -121,6 +128,7 @@ fn line_for(db: Store, reply: Reply) -> Text {
   match reply {
     :saved => "ok"
     :row(answers) => "ok {traffic.draw_row(answers)}"
+    :counts(counts) => "ok {counts.map(count => "{count}").join(" ")}"
     :status => "ok {commands.status_line(db)}"
     :mistaken(mistake) => "error {mistake.message}"
     :unavailable(room) => "error room {room} unavailable"

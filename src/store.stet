@@ -220,6 +220,8 @@ pub fn Store.log_bytes(self) -> Int { @wal.kept_bytes() }
 // Returns the page with every committed change in it. If it's behind, the changes that it lacks are
 // replayed only in memory, so it stays behind.
 pub fn Store.peek(edit self, number: PageNumber) -> Page {
+  claim never uses files except [PageFile.read, Wal.read]
+
   if @is_stopped { fail Refusal.stopped }
   if number >= @page_count() { fail Refusal.no_such_page(number) }
 
@@ -294,9 +296,9 @@ pub fn Store.read(edit self, number: PageNumber) -> Page {
   contents
 }
 
-// Like `read`, but if the trouble is only with this page, the failure says which page that is.
-pub fn Store.fetch(edit self, number: PageNumber) -> Page {
-  @read(number) catch e {
+// Like `read` or `peek`, but if the trouble is only with this page, the failure says which that is.
+pub fn Store.fetch(edit self, number: PageNumber, may_repair: Bool = true) -> Page {
+  (if may_repair { @read(number) } else { @peek(number) }) catch e {
     if @is_stopped { fail e }
     match e {
       Damaged(damage) => fail Unavailable { page: number, cause: :damage(damage) }
