@@ -36,12 +36,13 @@ table Letters | text: Str {
 
 data Group { room: Room, seat: Seat, question: Question, letters: Letters }
 type Groups = List<Group> where 1 <= it.size <= 3
-type Line = save(Groups) | get(Room, Seat) | nonsense | blank
+type Line = save(Groups) | get(Room, Seat) | progress(Room) | nonsense | blank
 
 fn Line.text(self) -> Text {
   match self {
     :save(groups) => "save" + groups.map(group => group.text()).join("") + "\n"
     :get(room, seat) => " get {room}  {seat.number}\r\n"
+    :progress(room) => "progress {room}\n"
     :nonsense => "save 0 0 0 X 0\n"
     :blank => "\n"
   }
@@ -77,6 +78,12 @@ fn Model.reply(edit self, line: Line) -> Text {
       if room > 2 or seat.number > 33 { return "error out of range\n" }
       if room == @damaged { return "error room {room} unavailable\n" }
       "ok {@sheets[room][seat.number * 120..][..120].utf8_lossy()}\n"
+    }
+    :progress(room) => {
+      if room > 2 { return "error out of range\n" }
+      if room == @damaged { return "error room {room} unavailable\n" }
+      counts = @sheets[room].chunks(120).map(row => " {row.count(shown => shown != '.')}")
+      "ok{counts.join("")}\n"
     }
     :nonsense => "error bad request\n"
     :blank => ""
@@ -135,6 +142,36 @@ test "however the input is split or timed, the replies and sheets are those of a
   expect stored_sheets() == model.sheets
 }
 
+// Serves the lines with no pause. Returns the replies to those that aren't a `progress`, and how
+// many changes each page still lacks.
+fn apart_from_progress(lines: [Line], damaged: Room) -> (List<Text>, List<Size>) {
+  _ = killed_store()
+  if damaged < 3 { flip_bit(damaged) }
+  Stdin.input = copy lines.map(line => line.text()).join("").bytes
+  Stdout.out = []
+  serve.run("db")
+
+  requests = lines.filter(line => line is not :blank)
+  var others = List<Text>()
+  for at, reply in printed().lines() {
+    if requests[at] is not :progress(_) { others.push(reply) }
+  }
+
+  db = store.open("db")
+  (others, List.filled_by(3, room => db.missing_changes(room)))
+}
+
+// These are too few to earn an idle turn.
+type FewLines = List<Line> where it.size < 100
+
+test "progress lines change no other reply, and leave the same pages behind" (
+  lines: FewLines,
+  damaged: Room,
+) {
+  expect apart_from_progress(lines, damaged)
+    == apart_from_progress(lines.filter(line => line is not :progress(_)), damaged)
+}
+
 fn save(rooms: [Room], seat: Seat, question: Question, letters: Letters) -> Line {
   :save(rooms.map(room => Group { room, seat, question, letters }))
 }
@@ -142,9 +179,24 @@ fn save(rooms: [Room], seat: Seat, question: Question, letters: Letters) -> Line
 // The lines of each burst come together. Each save that isn't refused changes some answer.
 fn bursts() -> List<List<Line>> {
   [
-    [save([0], :first, :first, :several), :get(0, :first), save([0, 1], :last, :last, :one)],
-    [:get(1, :last), save([1, 3], :first, :first, :dot), save([2, 1], :first, :second, :one)],
-    [save([0, 1, 2], :first, :first, :dot), :nonsense, save([2], :last, :first, :several)],
+    [
+      save([0], :first, :first, :several),
+      :get(0, :first),
+      :progress(2),
+      save([0, 1], :last, :last, :one),
+    ],
+    [
+      :get(1, :last),
+      save([1, 3], :first, :first, :dot),
+      save([2, 1], :first, :second, :one),
+      :progress(1),
+    ],
+    [
+      save([0, 1, 2], :first, :first, :dot),
+      :nonsense,
+      :progress(2),
+      save([2], :last, :first, :several),
+    ],
   ]
 }
 
@@ -172,7 +224,7 @@ fn send(take sending: List<List<Line>>) -> Bool {
 fn Line.is_refused_by(self, reply: Str) -> Bool {
   rooms: List<Room> = match self {
     :save(groups) => groups.map(group => group.room)
-    :get(room, _) => [room]
+    :get(room, _) | :progress(room) => [room]
     :nonsense | :blank => []
   }
 

@@ -1,5 +1,6 @@
 import sim
 import system { FakeDisk, FakeStdin, FakeStdout }
+import ./damage { Damaged }
 import ./page { Change }
 import ./page_file { PageCount }
 
@@ -26,7 +27,7 @@ fn syncs_to_serve(input: Str) -> Int {
 }
 
 test "saves that are waiting together share a sync, whatever is between them" {
-  between = each("", "get 0 0\n", "status\n", "{" ".repeat(5000)}\n")
+  between = each("", "get 0 0\n", "progress 1\n", "status\n", "{" ".repeat(5000)}\n")
   store.create("db", 3)
   expect syncs_to_serve("save 0 0 0 A\n{between}".repeat(50)) == syncs_to_serve("save 0 0 0 A\n")
 }
@@ -64,9 +65,55 @@ test "a request doesn't wait for the backlog, which is left for the next run" {
   expect store.open("db").backlog() == 8
 }
 
+fn counts(first_seat: Int) -> Text { "ok {first_seat}{" 0".repeat(33)}" }
+
+// Returns the replies to one batch, with no opening, idle turn or closing around it.
+fn ask(edit db: Store, lines: [Str]) -> List<Text> {
+  Stdout.out = []
+  batch = lines.filter_map(line => protocol.parse(line, db.page_count()))
+  answer_batch(edit db, batch)
+  Stdout.out.utf8_lossy().lines().map(line => copy line)
+}
+
+test "a sweep counts the answers that are only in the log, and writes nothing" {
+  killed_store(3)
+  var db = store.open("db")
+  changes_before = Disk.changes_tried
+  expect ask(edit db, ["progress 0", "progress 1", "progress 2", "progress 0"])
+    == List.filled(4, counts(2))
+  expect Disk.changes_tried == changes_before and db.backlog() == 3
+}
+
+test "a progress between two saves repairs no page, and keeps none from being repaired" {
+  killed_store(3)
+  var db = store.open("db")
+  lines = ["save 0 0 2 C", "progress 0", "progress 1", "progress 2", "get 2 0", "save 0 0 3 D"]
+  expect ask(edit db, lines) == ["ok", counts(3), counts(2), counts(2), row("AB"), "ok"]
+  expect List.filled_by(3, room => db.missing_changes(room)) == [0, 1, 0]
+}
+
+test "a progress is refused if a change that its page lacks can't be read" {
+  killed_store(2)
+  var db = store.open("db")
+  Fs.denied = ["db/log-00000000000000060"]
+  expect ask(edit db, ["progress 1"]) == ["error room 1 unavailable"]
+  Fs.denied = []
+  expect ask(edit db, ["progress 1", "get 1 0"]) == [counts(2), row("AB")]
+}
+
+test "a progress that finds an unsaved copy damaged stops the store, so no answer is lost" {
+  store.create("db", 1)
+  var db = store.open("db")
+  expect ask(edit db, ["save 0 0 0 A"]) == ["ok"]
+  Fs.files["db/pages"][2 * 4096 + 100] ^= 1
+  expect ask(edit db, ["progress 0"]) fails Damaged.page(0)
+  expect db.close() fails store.Refusal.stopped
+  expect serve("progress 0\n") == [counts(1)]
+}
+
 test "input that never pauses still gets an idle turn for every 100 requests" {
   killed_store(9)
-  request = each("status\n", "get 0 0\n", "save 0 0 0 C\n", "nonsense\n")
+  request = each("status\n", "get 0 0\n", "progress 8\n", "save 0 0 0 C\n", "nonsense\n")
   _ = serve("get 0 0\n" + request.repeat(549))
   expect store.open("db").backlog() == 8 - 5
 }

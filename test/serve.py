@@ -61,6 +61,19 @@ def check_backlog():
     assert server.wait() == 0
 
 
+def check_sweep():
+    run("replay", "swept", "--rooms", "2000", "--earlier", "100000", "--requests", "0",
+        "--kills", "0", "--leave-killed")
+    before, *counts, after = serve(
+        "swept", ["status", *(f"progress {room}" for room in range(2000)), "status"])
+    assert (backlog(before), backlog(after)) == (2000, 2000 - 20)
+
+    # This is how the dashboard used to count.
+    rows = serve("swept", [f"get {room} {seat}" for room in range(2000) for seat in range(34)])
+    letters = [str(120 - row.count(".")) for row in rows]
+    assert counts == [f"ok {' '.join(letters[at:at + 34])}" for at in range(0, 68_000, 34)]
+
+
 def check_rest():
     run("create", "quiet", "1")
     server = start("quiet")
@@ -135,6 +148,7 @@ def check_longest_lines():
 
 
 check_backlog()
+check_sweep()
 check_rest()
 check_shared_syncs()
 check_closed_pipe()
