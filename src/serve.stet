@@ -101,19 +101,20 @@ fn read_sheets(edit db: Store, requests: [Request]) -> Sheets {
     any request in requests { request.rooms().has(room) }
   }
 
-  // A `progress` only looks, so a room is repaired only if another kind of request names it.
-  var to_repair = Set<PageNumber>()
-  for request in requests {
-    if request is not :progress(_) { to_repair.extend(request.rooms()) }
-  }
-
   var sheets = Sheets(), tried = Set<PageNumber>()
   for request in requests {
+    if request is :progress(_) { continue }
     for room in request.rooms() {
       if tried.add(room) {
-        may_repair = to_repair.has(room)
-        sheets[room] = db.fetch(room, may_repair) catch Unavailable { .. } { continue }
+        sheets[room] = db.fetch(room) catch Unavailable { .. } { continue }
       }
+    }
+  }
+
+  // These go last, so that a look can't keep another request from repairing its room.
+  for request in requests {
+    if request is :progress(room) and tried.add(room) {
+      sheets[room] = db.fetch(room, may_repair: false) catch Unavailable { .. } { continue }
     }
   }
 
