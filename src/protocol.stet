@@ -29,7 +29,7 @@ pub fn Request.rooms(self) -> List<PageNumber> {
 // `line` comes without its ending. Returns none if it's blank.
 pub fn parse(line: [u8], rooms: Size) -> Request? {
   // No line can reach a room that isn't there, or spill from one seat into the next.
-  claim if result is some(:get(room, _)) { room < rooms }
+  claim if result is some(:get(room, _) | :progress(room)) { room < rooms }
   claim if result is some(:save(changes)) {
     every change in changes { is_in_one_seat(change, rooms) }
   }

@@ -19,6 +19,8 @@ pub data Outcome { replies: List<Reply> = [], changes: List<Change> = [] }
 
 // The changes of each save whose rooms are all available, in order.
 spec fn accepted(requests: [Request], sheets: Sheets) -> [Change] {
+  claim result.size == 0 or any request in requests { request is :save(_) }
+
   last = requests.last() else return []
   before = accepted(requests[..requests.size - 1], sheets)
   if last is :save(changes) and are_available(changes, sheets) { before + changes } else { before }

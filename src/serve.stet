@@ -64,6 +64,10 @@ fn answer_batch(edit db: Store, batch: [Request]) {
   }
 }
 
+spec fn only_look(requests: [Request]) -> Bool {
+  every request in requests { request is :progress(_) | :status }
+}
+
 // The saves go in one commit, so they share a sync, and a crash keeps all of them or none.
 fn answer(edit db: Store, requests: [Request]) {
   // Replies are sent only once the changes that go with them are committed, and then just once.
@@ -78,8 +82,14 @@ fn answer(edit db: Store, requests: [Request]) {
   claim before Store.commit(_, _) { not Store.commit returned _ }
   claim if succeeds { send.calls.size == 1 and send returned _ }
 
+  // Requests that only look change no file, and leave the backlog as it was.
+  claim if only_look(requests) { store.changed_no_file() }
+  claim if only_look(requests) { db.backlog() == (old db).backlog() }
+
   var sheets = read_sheets(edit db, requests)
   loop {
+    invariant if only_look(requests) { db.backlog() == (old db).backlog() }
+
     outcome = replies.work_out(requests, sheets)
 
     // A commit reads its pages again, and one of them may fail this time.
@@ -100,6 +110,13 @@ fn read_sheets(edit db: Store, requests: [Request]) -> Sheets {
   claim before Store.fetch(_, room) {
     any request in requests { request.rooms().has(room) }
   }
+
+  // No room is repaired for a `progress`, whatever is around it.
+  claim before Store.read(_, room) {
+    any request in requests { request is not :progress(_) and request.rooms().has(room) }
+  }
+
+  claim if only_look(requests) { db.backlog() == (old db).backlog() }
 
   var sheets = Sheets(), tried = Set<PageNumber>()
   for request in requests {

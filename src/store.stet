@@ -91,7 +91,7 @@ spec fn no_change_failed() -> Bool {
     and io.remove never failed
 }
 
-spec fn changed_no_file() -> Bool {
+pub spec fn changed_no_file() -> Bool {
   io.File.write_at never called
     and io.File.sync never called
     and io.save never called
@@ -220,7 +220,25 @@ pub fn Store.log_bytes(self) -> Int { @wal.kept_bytes() }
 // Returns the page with every committed change in it. If it's behind, the changes that it lacks are
 // replayed only in memory, so it stays behind.
 pub fn Store.peek(edit self, number: PageNumber) -> Page {
+  claim if succeeds {
+    number < @table.entries.size
+      and result.number == number
+      and result.version == @table.entries[number].committed()
+  }
+
+  claim every history: History {
+    if succeeds and has_read_only(history) { history.agrees_with_page(result) }
+  }
+
+  // It only reads, one page at most, and brings no checkpoint nearer.
   claim never uses files except [PageFile.read, Wal.read]
+  claim PageFile.read.calls.size <= 1
+  claim identical(@table, old @table) and @since_checkpoint == old @since_checkpoint
+
+  // It stops the store just when it can't read a copy that no checkpoint has saved.
+  claim @is_stopped
+    == (old @is_stopped
+      or any PageFile.read(_, asked, wanted) failed _ { wanted != @table.entries[asked].saved })
 
   if @is_stopped { fail Refusal.stopped }
   if number >= @page_count() { fail Refusal.no_such_page(number) }
@@ -370,6 +388,7 @@ pub fn Store.commit(edit self, changes: [Change]) {
   claim before PageFile.read(_, asked) { names_page(changes, asked) }
   claim before PageFile.write(_, written) { names_page(changes, written.number) }
   claim keeps_other_pages(old @table, @table, changes)
+  claim if changes.is_empty() { changed_no_file() and @table.backlog == old @table.backlog }
 
   if @is_stopped { fail Refusal.stopped }
   if changes.is_empty() { return }
