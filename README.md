@@ -48,6 +48,9 @@ that applies:
 2. `error out of range`, for no such room, seat or question.
 3. `error room 7 unavailable`, if that room's page is damaged or can't be read.
 
+A `progress` counts every earlier save, but it's only a look: it repairs no page and writes no file.
+A sweep of every room leaves the backlog as it was, apart from the idle turns, which go on as usual.
+
 A sender may wait for each reply, or send many lines at once and read the replies as they come.
 Saves that are waiting together share a sync. After a kill, a power cut or a disk failure, the store
 holds the saves up to some line, including all that got `ok`, so resend from the first unanswered
@@ -103,8 +106,8 @@ Two things can go unnoticed:
 
 ## How it works
 
-The engine is src/store.stet: `create`, `open`, `read`, `commit`, `idle_turn` and `close`. A store
-is a folder with four kinds of file.
+The engine is src/store.stet: `create`, `open`, `peek`, `read`, `commit`, `idle_turn` and `close`. A
+store is a folder with four kinds of file.
 
 - `log-…` holds the changes. A commit is synced there before any page is written.
 - `bookmark` names the last log file, so that its loss is noticed. It's saved when a log file is
@@ -131,6 +134,8 @@ their pages, works out the replies and changes (src/replies.stet), commits once,
 - Each byte that a read returns is what the latest change to it says, or else zero, provided that
   the pages and records that came from the files were right. On the same condition, each page that
   a repair or a commit writes is right. So is each record that a commit logs.
+- A peek returns the same version as a read, and on the same condition the same bytes. It writes no
+  file, and leaves each page as far behind as it was.
 - A commit succeeds only after the log has been given all of its changes, and has synced its write.
   None of its changes goes to the page file before that. One that's refused because a page is
   unavailable has logged nothing, and the store goes on.
@@ -175,7 +180,10 @@ their pages, works out the replies and changes (src/replies.stet), commits once,
 - For requests that are answered together, and given the pages that were read for them: the changes
   are those of each save whose rooms are all available, whole and in order. Just those saves get
   `ok`, and another names its first unavailable room. A `get` has each answer from the latest of
-  those saves before it, or else from its page. Turning a reply into its line is only tested.
+  those saves before it, or else from its page. A `progress` counts the letters among those answers,
+  for each of the 34 seats. Turning a reply into its line is only tested.
+- Answering a `progress` by itself changes no file, and leaves the backlog as it was. Among other
+  requests, its room is only peeked at, unless a `get` or a `save` names it too.
 - Those replies are sent only after those changes have been committed, and they're committed once at
   most. `serve` commits and prints nothing else.
 - Once a batch has been taken, it's answered with no more input and no idle turn.
@@ -212,6 +220,7 @@ at the end every page, with the answers that were acknowledged.
   or timed, and that after a fault it holds the saves up to some line, with all that got `ok`.
   src/senders.tests compares it with a plain list, with a fault at each write and at each file call.
   test/serve.py kills it with real SIGKILLs, and resends.
+- That a run's `get` and `save` requests get the same replies with or without `progress` lines.
 - That `serve` takes the requests that are waiting without waiting for more, shares syncs, takes its
   idle turns and then rests.
 - The line about dropped bytes, and the exit status on a full disk.
