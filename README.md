@@ -127,6 +127,10 @@ their pages, works out the replies and changes (src/replies.stet), commits once,
 
 ## What's proved
 
+Each rule here is about one call, and trusts Stet's file library. No proof follows the files through
+a crash, or shows that a valid request succeeds. None covers a folder or a file that's replaced
+while the store is open, which can lose answers or show wrong ones (see REVIEWS.md).
+
 **Reads and commits**
 - A read returns the page at its latest committed version, going by the changes that the scan found
   and the commits since. Reads, idle turns and checkpoints never change a page's committed version,
@@ -134,8 +138,8 @@ their pages, works out the replies and changes (src/replies.stet), commits once,
 - Each byte that a read returns is what the latest change to it says, or else zero, provided that
   the pages and records that came from the files were right. On the same condition, each page that
   a repair or a commit writes is right. So is each record that a commit logs.
-- A peek returns the same version as a read, and on the same condition the same bytes. It writes no
-  file, and leaves each page as far behind as it was.
+- A peek, which is how `progress` looks at a page, returns the same version as a read, and on the
+  same condition the same bytes. It writes no file, and leaves each page as far behind as it was.
 - A commit succeeds only after the log has been given all of its changes, and has synced its write.
   None of its changes goes to the page file before that. One that's refused because a page is
   unavailable has logged nothing, and the store goes on.
@@ -154,14 +158,14 @@ their pages, works out the replies and changes (src/replies.stet), commits once,
 - No page is written to the slot that's named by the checkpoint that the store last loaded or saved,
   and no two slots overlap.
 - If a write, a sync or a removal fails in an open store, the call fails and the store stops. It
-  also stops if it can't read a copy that no checkpoint has saved. It then refuses every read,
-  commit, idle turn and checkpoint, and changes no file.
+  also stops if it can't read a page that was written since the last checkpoint, even for a
+  `progress`. It then refuses all work, and changes no file.
 
 **Missing and mixed files**
 - A commit that starts a log file succeeds only after that file has been saved and then the
-  bookmark. Any other commit syncs the log once, and saves no file.
+  bookmark. Any other commit syncs the log once, and creates no file. Either may sync `pages` too.
 - A release that removes the last log file succeeds only if it has saved the log's end in the
-  bookmark. That it saves it before the removal is only tested.
+  bookmark. That the bookmark is saved first is only tested.
 - Opening a store neither succeeds nor writes until the check of the label against the checkpoint's
   salt has passed. What that check refuses is only tested, and so is what a restart makes of the
   bookmark.
@@ -177,22 +181,24 @@ their pages, works out the replies and changes (src/replies.stet), commits once,
 **Serving**
 - A line that's taken as a save changes only rooms that exist, and each of its groups stays within
   one seat. Which lines are taken, and what they're taken to mean, is only tested.
-- For requests that are answered together, and given the pages that were read for them: the changes
-  are those of each save whose rooms are all available, whole and in order. Just those saves get
-  `ok`, and another names its first unavailable room. A `get` has each answer from the latest of
-  those saves before it, or else from its page. A `progress` counts the letters among those answers,
-  for each of the 34 seats. Turning a reply into its line is only tested.
+- A save gets `ok` just if all of its rooms are available, and otherwise names the first that isn't.
+  Just the saves that get `ok` are committed, whole and in order.
+- A `get` has each answer from its room's page, or from the latest save before it among the requests
+  that are answered together. A `progress` counts the letters among those same answers, for each of
+  the 34 seats.
+- Requests that are answered together get their replies only after their saves have been committed,
+  which happens once at most. `serve` makes no other commit, and sends nothing else.
 - Answering a `progress` by itself changes no file, and leaves the backlog as it was. Among other
-  requests, its room is only peeked at, unless a `get` or a `save` names it too.
-- Those replies are sent only after those changes have been committed, and they're committed once at
-  most. `serve` commits and prints nothing else.
-- Once a batch has been taken, it's answered with no more input and no idle turn.
+  requests, its room is only peeked at, unless a `get` or a `save` names it too. But `serve` may
+  write as it opens, closes or takes an idle turn, even if its input is all `progress`.
+- While it answers a batch of requests, `serve` waits for no more input and takes no idle turn.
+
+The replies are proved right for the pages that they're worked out from. It's only tested that those
+are the pages that the store returned, that a room is unavailable only if its page couldn't be read,
+and that every request gets one line, in order, with the right text.
 
 **The replay** says that every room holds the acknowledged answers only after it has compared each
 room's sheet with its own list of them.
-
-Each of these is about one call, and trusts Stet's file library. No proof follows the files through
-a crash, or shows that a valid request succeeds.
 
 ## What's checked at run time
 
@@ -220,7 +226,8 @@ at the end every page, with the answers that were acknowledged.
   or timed, and that after a fault it holds the saves up to some line, with all that got `ok`.
   src/senders.tests compares it with a plain list, with a fault at each write and at each file call.
   test/serve.py kills it with real SIGKILLs, and resends.
-- That a run's `get` and `save` requests get the same replies with or without `progress` lines.
+- That a run's `get` and `save` requests get the same replies with or without `progress` lines,
+  unless one of those stops the store.
 - That `serve` takes the requests that are waiting without waiting for more, shares syncs, takes its
   idle turns and then rests.
 - The line about dropped bytes, and the exit status on a full disk.
