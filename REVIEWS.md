@@ -76,3 +76,76 @@ I saw each of these. They look deliberate, but could hurt a user.
   sweep took 6 s, and didn't change the fingerprint.
 
 I didn't try power cuts, which only the project's simulated tests cover.
+
+## 2027-01-07, at 91c0604
+
+I looked where the review above didn't, and found one bug that loses answers, and one small one. The
+code hasn't changed since that review, so its two bugs are still open.
+
+The steps below use this, which sends one line to `serve`, and kills it after the `ok`:
+
+    killed() { (sleep 0.5; echo "$2"; sleep 2) | timeout -s KILL 2 pagestore serve $1; }
+
+### Bugs
+
+**1. Another store's log file in the folder can lose acknowledged saves, with no warning.** An
+operator restores all of store A into the folder of store B. B's log file has another name, so it
+stays. Nothing is running during the copy, and all of A's files are there and intact.
+
+    pagestore create A 3; pagestore create B 3
+    killed A 'save 0 0 0 A 0 1 0 A 0 2 0 A'; killed A 'save 1 0 0 NEW'
+    echo 'save 0 0 0 B' | pagestore serve B; killed B 'save 0 0 0 B'
+    cp A/* B/
+    pagestore show B 1
+    pagestore recover B
+
+- Right: seat 0 shows `NEW` and the fingerprint is dac0b23d, as for A, or else exit 1 with no file
+  changed. Rules 1 and 2 in NOTES.md require that. README.md says that a foreign file never gives a
+  wrong page, and this is neither of its two exceptions.
+- Seen: `show` prints a blank sheet. `recover` says "Repaired 0 pages." and 6460c098, and removes
+  the log that holds `NEW`. Both exit with 0, with nothing on standard error.
+- `cp B/log-* A/` does the same to A. `get 1 0` is then blank, `progress 1` counts 0, and `serve`
+  removes the log as it closes. With a shorter first save, the only sign is "dropped 27 bytes".
+- It depends on the files' names. Here A's log file is numbered 0, and B's 30. When A's was numbered
+  2,970,000, the same stray file did no harm.
+
+**2. A folder whose path ends in `/.` is refused.** This is a small one, and loses nothing.
+
+    pagestore create db 3; pagestore status db/.
+
+- Right: the store's status, as for `db/./`, or for `.` inside it, which both work.
+- Seen: exit 1, and "the path or the operation is invalid". `create` and `serve` do the same.
+
+### For the owner to decide
+
+- **Looking at a hard-linked snapshot can ruin a room in the live store.** After `killed db 'save 0
+  0 0 A'` and `cp -al db snap`, I served `save 0 0 1 B` to `db`, which closed cleanly. Then `show
+  snap 0` exited with 0, and left room 0 of `db` damaged, with no log to rebuild it. The two folders
+  share `pages`, and nothing warns of that.
+- **Two wrong files can go unnoticed, even from a backup that was never used.** Rule 6 covers only
+  one, but README.md's list of what can go unnoticed leaves this out. A killed store that had lost
+  its log was refused, until I restored the `bookmark` from its last clean close. `show` then gave
+  the old answer, and exited with 0. An older `checkpoint` with its own `bookmark` does the same.
+- **A store that was killed after a save can't be read on a full disk.** With every write to its
+  files failing for lack of space, `status`, `show` and `recover` all exited with 1, so `recover`
+  can't free the log's space. Nothing was lost once there was room.
+- **Removing the log under a running `serve` shuts off every room for good.** The next save stops
+  it. The store is then refused, even for rooms that were last changed in an earlier, clean run.
+
+### What else I tried, and found sound
+
+- About 23,000 power cuts and 10,000 kills, eight in a row on each store, at random points in
+  `serve`, `status`, `show` and `recover`. I rebuilt the files from the built program's recorded
+  system calls, losing unsynced sectors, renames and removals at random. No store was refused, and
+  each held the saves up to some line, with all that got `ok`. The same check failed when I ignored
+  the log's syncs. These stores had four rooms, and no log file reached 4 MB.
+- 3,072 changed bytes and cuts: at every byte of the log, the checkpoint and the bookmark, and at
+  the edges of each block of `pages`. Only the two cuts exactly between commits went unnoticed.
+- 240,000 requests against a separate model, over TCP, Unix sockets, terminals and non-blocking
+  pipes, with a stalled reader, and with SIGSTOP and SIGCONT.
+- 200,000 requests one at a time, and then a 1 GB line. Memory stayed under 3 MB, open files didn't
+  pile up, and `serve` used no processor time at rest.
+- 500 saves of 8,191 groups each took 1 s, as did 100 million blank lines. `recover` took 11 s on a
+  million rooms, and 19 s on 20 million answers. A replay with 3,000 kills passed.
+- Too low a limit on open files or on file size, four `create`s at once, odd folder names, and stray
+  files whose names only resemble a log's.
