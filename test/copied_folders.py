@@ -1,0 +1,80 @@
+#!/usr/bin/env python3
+"""Copies, moves and links real stores, as a person might, and checks that no save is lost."""
+import os
+import subprocess
+import time
+from pathlib import Path
+from subprocess import PIPE
+
+PROGRAM = os.environ["PROGRAM"]
+
+
+def shell(line):
+    subprocess.run(line, shell=True, check=True, stdout=subprocess.DEVNULL)
+
+
+def run(command, lines=""):
+    done = subprocess.run([PROGRAM, *command.split()], input=lines, capture_output=True, text=True)
+    return done.returncode, done.stdout, done.stderr
+
+
+def output(command, lines=""):
+    code, stdout, stderr = run(command, lines)
+    assert (code, stderr) == (0, ""), (command, code, stderr)
+    return stdout
+
+
+def new_stores(*folders):
+    shell("rm -rf A B db db.old backup snap")
+    for folder in folders:
+        output(f"create {folder} 3")
+
+
+def start(folder, line):
+    """Returns a `serve` that has given `ok` to this line."""
+    command = [PROGRAM, "serve", folder]
+    server = subprocess.Popen(command, stdin=PIPE, stdout=PIPE, stderr=PIPE, text=True)
+    time.sleep(0.2)  # Its idle turns clear any backlog.
+    print(line, file=server.stdin, flush=True)
+    assert server.stdout.readline().startswith("ok")
+    return server
+
+
+def kill_after(folder, line):
+    with start(folder, line) as server:
+        server.kill()
+
+
+def answers(folder, room):
+    return output(f"serve {folder}", f"get {room} 0\n").removeprefix("ok ").rstrip(".\n")
+
+
+def files(folder):
+    return {path.name: path.read_bytes() for path in Path(folder).iterdir()}
+
+
+def expect_refused(folder, word):
+    before = files(folder)
+    for command in ["status {}", "show {} 0", "recover {}", "serve {}"]:
+        code, stdout, stderr = run(command.format(folder), "get 0 0\n")
+        assert (code, stdout) == (1, "") and word in stderr, (command, code, stdout, stderr)
+        assert files(folder) == before
+
+
+def another_stores_log():
+    stray = "log-00000000000000030"
+    for copy, mixed in [("cp A/* B/", "B"), ("cp B/log-* A/", "A")]:
+        new_stores("A", "B")
+        kill_after("A", "save 0 0 0 A 0 1 0 A 0 2 0 A")
+        kill_after("A", "save 1 0 0 NEW")
+        output("serve B", "save 0 0 0 B\n")
+        kill_after("B", "save 0 0 0 B")
+        shell(copy)
+        expect_refused(mixed, stray)
+
+        os.remove(f"{mixed}/{stray}")
+        assert answers(mixed, 1) == "NEW"
+        assert output(f"recover {mixed}").endswith("Fingerprint: dac0b23d\n")
+
+
+another_stores_log()
