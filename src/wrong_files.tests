@@ -3,7 +3,7 @@ import io
 import system { FakeDisk }
 import ./crashes { Fault, Model, Run, Runs, Step }
 import ./damage { Damaged }
-import ./page { PageNumber }
+import ./page { Change, PageNumber }
 import ./store { Store }
 
 with Fs, Disk, FileInfo, FileControl = FakeDisk.new()
@@ -132,24 +132,34 @@ fn store_after(runs: [Run], salt: Int) -> Model {
   model
 }
 
+// The store has to be refused with this word in the message, and be left as it was.
+fn expect_refused_for(word: Str, wrong: Files) {
+  put(wrong)
+  before = files()
+  var message = "it opened"
+  _ = store.open("db") catch e { message = "{e}" }
+  expect message.contains(word)
+  expect files() == before
+}
+
 fn try_foreign_files(runs: [Run], other_runs: [Run]) {
   _ = store_after(other_runs, salt: 2)
   foreign = files()
   model = store_after(runs, salt: 1)
   sound = files()
   for name, bytes in foreign {
-    outcome = model.outcome_with(replaced(sound, name, bytes))
-    if name is "pages" | "checkpoint" | "bookmark" {
-      expect outcome == :refused
+    // A hidden file is what a kill left of a save, and is never read.
+    if name.starts_with(".") {
+      expect model.outcome_with(replaced(sound, name, bytes)) == :right
     } else {
-      expect outcome is :refused | :right
+      expect_refused_for(name, replaced(sound, name, bytes))
     }
   }
 
   expect model.outcome_with(sound) == :right
 }
 
-test "after any work and any faults, no file of another store's gives a wrong page" (
+test "after any work and any faults, each file of another store's is refused by name" (
   runs: Runs,
   other_runs: Runs?,
 ) {
@@ -161,4 +171,32 @@ test "no log file of another store's hides a commit, wherever the checkpoint is"
   steps.insert(each(0..=4), :checkpoint)
   runs = [Run { steps, fault: :kill, delay: 40, seed: 0, closes: false }]
   try_foreign_files(runs, runs)
+}
+
+type LogNumber = Int where 0 <= it <= 99_999_999_999_999_999
+
+test "a log file that isn't the store's is refused by name, whatever its number and its bytes" (
+  runs: Runs,
+  drawn: LogNumber,
+  junk: List<u8>?,
+) {
+  _ = store_after([], salt: 2)
+  store.open("db").commit([Change { page: 0, offset: 0, bytes: [1] }])
+  stray = junk else io.read("db/log-00000000000000000")
+
+  _ = store_after(runs, salt: 1)
+  sound = files()
+
+  // These are at the edges of the store's own files, and of the positions that a log can have.
+  var numbers: List<Int> = [drawn, 0, (1 << 56) - 1, 1 << 56, 99_999_999_999_999_999]
+  for name, bytes in sound {
+    if name.strip_prefix("log-")?.to_int() is some(start) {
+      numbers.extend([start, start + 1, start + 30, start + bytes.size])
+    }
+  }
+
+  for number in numbers {
+    name = "log-{number.zero_pad(17)}"
+    expect_refused_for(name, replaced(sound, name, stray))
+  }
 }
