@@ -26,6 +26,8 @@
 12. A `progress` request leaves every file, every answer and the backlog as they were.
 13. Every other request, apart from `status`, gets the same reply with or without `progress` lines
     around it, unless the store has to stop for rule 2.
+14. Within README.md's limits, a save that got `ok` can be read back from the store that took it.
+15. Within those limits, no command shows another store's answers, or changes another store's files.
 
 ## Other rules
 - A store has a fixed number of pages, each with 4,080 bytes of data, and takes 8 KB of disk for
@@ -50,6 +52,9 @@
 - A damaged checkpoint, log, bookmark or label of `pages` stops the store from opening. So does the
   loss of the bookmark, or of a last log file whose commits are also in other files. A store from
   before the label and the bookmark is refused too.
+- A log file is any file named `log-` and 17 digits. It's the store's own if it has an intact record
+  that the store wrote at that place. So one that's empty or wholly damaged is refused too, even if
+  it's no longer needed. Of several such files, the message names the first.
 - An older checkpoint whose log is still there, or an older `pages`, may open. Each page is then
   right, or is refused as damaged.
 - If the disk fails to read a page or its records, idle turns go on with the other pages. They try

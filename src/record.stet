@@ -180,3 +180,13 @@ pub fn has_later_commit(bytes: [u8], salt: u32, position: Size) -> Bool {
 
   false
 }
+
+// `bytes` was found at this position, and has a record somewhere that this store wrote just there.
+pub fn has_any_record(bytes: [u8], salt: u32, position: Size) -> Bool {
+  for at in 0..bytes.size {
+    here = Size.of(position + at) else return false
+    if read_header(bytes[at..], salt, here) is not none { return true }
+  }
+
+  false
+}

@@ -152,9 +152,10 @@ pub fn create(folder: Path, page_count: PageCount) {
   checkpoint.save(folder, Checkpoint { salt, log: Extent {}, copies })
 }
 
-spec fn has_matched_pages() -> Bool {
+spec fn has_matched_files() -> Bool {
   any checkpoint.load returned loaded {
     any page_file.open(_, salt) returned _ { salt == loaded.salt }
+      and any wal.find_segments(_, salt) returned _ { salt == loaded.salt }
   }
 }
 
@@ -167,6 +168,7 @@ pub fn open(folder: Path, tuning: Tuning = Tuning {}) -> Store {
     io.lock,
     io.sync,
     io.list_names,
+    io.open,
     io.open_to_write,
     io.read,
     io.File.read_at,
@@ -176,12 +178,13 @@ pub fn open(folder: Path, tuning: Tuning = Tuning {}) -> Store {
     path == checkpoint.path_in(folder) or wal.is_log_file(folder, path)
   }
 
+  claim before io.open(path) { wal.is_log_file(folder, path) }
   claim before io.File.read_at(_, at, into) { at + into.size <= page_file.label_size }
   claim before io.save(path) { wal.is_log_file(folder, path) }
 
-  // It neither succeeds nor writes until the page file has passed as the checkpoint's store's.
-  claim if succeeds { has_matched_pages() }
-  claim before io.save(_) { has_matched_pages() }
+  // It neither succeeds nor writes until the pages and the log have passed as this checkpoint's.
+  claim if succeeds { has_matched_files() }
+  claim before io.save(_) { has_matched_files() }
 
   // The safe copies are the ones that the checkpoint names.
   claim if succeeds {

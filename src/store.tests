@@ -31,12 +31,18 @@ fn bytes_read_in_place() -> Int {
     + Disk.read_at_yielding.calls.sum(call => if call.result is some(:ok(size)) { size } else { 0 })
 }
 
+// A restart reads the start of each log file, to see whose it is.
+fn sampled_log_bytes() -> Int {
+  logs = io.list_names("db").filter(name => name.starts_with("log-"))
+  logs.sum(name => min(Fs.files["db/{name}"].size, 256))
+}
+
 test "a restart reads no page, and a request repairs only its own" {
   killed_store()
   Disk.restart(each(0..4))
   before = bytes_read_in_place()
   var store = open("db", tiny)
-  expect bytes_read_in_place() - before == page_file.label_size
+  expect bytes_read_in_place() - before == page_file.label_size + sampled_log_bytes()
   expect store.backlog() == 3 and store.missing_changes(0) == 2
 
   expect store.text(3) == "" and store.backlog() == 3
@@ -63,13 +69,13 @@ fn bytes_read() -> Int {
     + bytes_read_in_place()
 }
 
-test "a restart reads no more bytes than the checkpoint, the log and the label have" {
+test "a restart reads just the checkpoint, the log, the label and a sample of each log file" {
   killed_store()
   others = io.list_names("db").filter(name => name != "pages")
   allowed = page_file.label_size + others.sum(name => Fs.files["db/{name}"].size)
   before = bytes_read()
   _ = open("db", tiny)
-  expect bytes_read() - before == allowed
+  expect bytes_read() - before == allowed + sampled_log_bytes()
 }
 
 fn syncs() -> Size {
@@ -175,7 +181,7 @@ test "another store's log is refused" {
   killed_store()
   create("other", 4)
   io.copy_file("db/log-00000000000000000", "other/log-00000000000000000")
-  expect open("other") fails Damaged.log(0)
+  expect open("other") fails Damaged.foreign_log("log-00000000000000000")
 }
 
 test "the loss of the log's end is noticed, once a checkpoint has seen it" {

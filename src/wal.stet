@@ -7,6 +7,9 @@ import ./record { Place, Record, Summary }
 
 const max_open_segments = 64
 
+// This much of a segment's start nearly always shows whose it is.
+const sample_size = 256
+
 // A stretch of the log, from `start` up to but not including `end`.
 pub data Extent { start: Size = 0, end: Size = 0 }
 
@@ -28,10 +31,37 @@ pub spec fn is_log_file(folder: Path, path: Path) -> Bool {
   path == bookmark.path_in(folder) or any start: Size { path == segment_path(folder, start) }
 }
 
-fn start_in_name(name: Str) -> Size? {
+fn number_in_name(name: Str) -> Int? {
   digits = try name.strip_prefix("log-")
   if digits.size != 17 { return none }
-  Size.of(try digits.parse_digits(10))
+  digits.parse_digits(10)
+}
+
+// No crash can leave a segment without its first record. If that's damaged, any other will do.
+fn is_own_segment(folder: Path, salt: u32, start: Size) -> Bool {
+  path = segment_path(folder, start)
+  var sample = [u8(0); sample_size]
+  size = io.open(path).read_at(0, edit sample)
+  record.has_any_record(sample[..size], salt, start)
+    or record.has_any_record(io.read(path), salt, start)
+}
+
+// Returns where each segment starts. A file's name alone ends the segment before it, so each has to
+// be this store's, even if the scan has no need to read it.
+fn find_segments(folder: Path, salt: u32) -> List<Size> {
+  claim if succeeds {
+    every start in result { is_own_segment(folder, salt, start) returned true }
+  }
+
+  var starts = List<Size>()
+  for name in io.list_names(folder) {
+    number = number_in_name(name) else continue
+    start = Size.of(number) else fail Damaged.foreign_log(name)
+    if not is_own_segment(folder, salt, start) { fail Damaged.foreign_log(name) }
+    starts.push(start)
+  }
+
+  starts
 }
 
 // Starts an empty log.
@@ -48,8 +78,8 @@ pub fn open(
   segment_bytes: Size,
   found: fn(Summary) fails Damaged,
 ) -> Wal {
-  starts = io.list_names(folder).filter_map(name => start_in_name(name))
   marked = bookmark.load(folder, salt)
+  starts = find_segments(folder, salt)
   match marked {
     :last_segment(start) => if not starts.has(start) { fail Damaged.log(start) }
     :all_released(end) => if known.start < end { fail Damaged.older_checkpoint }

@@ -169,6 +169,14 @@ test "damage before the last commit is refused" {
   expect versions() fails Damaged.log(at / commit_size * commit_size)
 }
 
+test "a segment whose start is damaged is still the store's own, and the rest of it is scanned" {
+  var wal = with_commits(0)
+  _ = wal.append_versions(1, 20)
+  _ = wal.append_versions(21, 1)
+  for index in 0..19 { Fs.files[segment(0)][index * commit_size] ^= 1 }
+  expect versions(Extent { start: 19 * commit_size, end: wal.end }) == [20, 21]
+}
+
 test "a missing segment is refused" {
   _ = with_commits(6)
   start = each(0, 60, 120)
@@ -190,7 +198,9 @@ test "a last segment that's cut is refused, unless it keeps a commit and what a 
     io.make_folders("copy")
     io.copy_file("bookmark", "copy/bookmark")
     io.save("copy/{segment(0)}", whole[..size])
-    if size < max(known.end, commit_size) {
+    if size < commit_size {
+      expect open("copy", 1, known, 1000, _ => {}) fails Damaged.foreign_log(_)
+    } else if size < known.end {
       expect open("copy", 1, known, 1000, _ => {}) fails Damaged.log(_)
     } else {
       expect open("copy", 1, known, 1000, _ => {}).end == size - size % commit_size
