@@ -61,6 +61,14 @@ def expect_refused(folder, word):
         assert files(folder) == before
 
 
+def expect_to_stop(server, lines, folder):
+    """It has to say why, give no reply, and leave this folder as it is."""
+    before = files(folder)
+    stdout, stderr = server.communicate(lines)
+    assert (server.returncode, stdout) == (1, ""), (lines, server.returncode, stdout)
+    assert stderr.startswith("pagestore: ") and files(folder) == before
+
+
 def another_stores_log():
     stray = "log-00000000000000030"
     for copy, mixed in [("cp A/* B/", "B"), ("cp B/log-* A/", "A")]:
@@ -77,4 +85,17 @@ def another_stores_log():
         assert output(f"recover {mixed}").endswith("Fingerprint: dac0b23d\n")
 
 
+def replaced_folder():
+    for replace in [f"'{PROGRAM}' create db 3", "mv backup db"]:
+        for first, rest in [("status", "save 0 0 0 OLD\n"), ("save 1 0 0 A", "")]:
+            new_stores("db")
+            shell("cp -a db backup")
+            server = start("db", first)
+            shell(f"mv db db.old && {replace}")
+            expect_to_stop(server, rest, "db")
+            assert answers("db.old", 1) == ("" if first == "status" else "A")
+            assert output("recover db") == "Repaired 0 pages.\nFingerprint: 6ef9dd7f\n"
+
+
 another_stores_log()
+replaced_folder()
