@@ -8,9 +8,9 @@ import ./store { Store }
 
 with Fs, Disk, FileInfo, FileControl = FakeDisk.new()
 
-type Files = Map<Text, List<u8>>
+pub type Files = Map<Text, List<u8>>
 
-fn files() -> Files {
+pub fn files() -> Files {
   Map.of(io.list_names("db"), name => (copy name, io.read("db/{name}")))
 }
 
