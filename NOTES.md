@@ -42,6 +42,9 @@
   saves its repairs, and leaves the rest of the backlog for the next run.
 - After a failed write or sync, or a failed read of a copy that no checkpoint has saved, the store
   refuses everything until it's opened again.
+- A store whose folder or `pages` has been moved or replaced stops, and doesn't follow it. So does
+  one that can't look up either name. The moved store is left as after a kill. `serve` looks before
+  each batch of requests, and every command looks before it uses the log or saves a checkpoint.
 - A commit that's cut off is kept whole if all of it reached the log, and otherwise dropped whole.
   Once a restart has shown it, it stays. Damage to the last commit looks the same, so that's dropped
   too, unless a checkpoint saw it or it begins a log file.

@@ -52,10 +52,15 @@ pub fn recover(folder: Path) {
 
   left = db.backlog()
   db.close()
-  print("Repaired {(backlog - left).with_noun("page", "pages")}.")
-  if left > 0 { fail Unrepaired { pages: left } }
+  report = "Repaired {(backlog - left).with_noun("page", "pages")}."
+  if left > 0 {
+    print(report)
+    fail Unrepaired { pages: left }
+  }
 
+  // This comes first, since the folder could be replaced while a line waits for its reader.
   var reopened = store.open(folder)
+  print(report)
   print("Fingerprint: {fingerprint(edit reopened)}")
 }
 

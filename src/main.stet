@@ -13,6 +13,7 @@ import ./wal
 claim never uses files except [
   store.create,
   store.open,
+  store.Store.check_location,
   store.Store.peek,
   store.Store.read,
   store.Store.commit,

@@ -2,6 +2,7 @@
 // slots, side by side, so that a new copy can be written without putting the last safe one at risk.
 import io
 import ./damage { Damaged }
+import ./location
 import ./page { Page, PageNumber, stored_size }
 
 pub type PageCount = Int where 1 <= it <= 1 << 32
@@ -29,10 +30,12 @@ fn label(salt: u32) -> [u8; label_size] {
   stored
 }
 
+fn path_in(folder: Path) -> Path { "{folder}/pages" }
+
 // Writes every slot now, since on some file systems a failed sync ruins a new block for good.
 pub fn create(folder: Path, salt: u32, page_count: PageCount) {
   slots = [u8(0); 2 * stored_size]
-  io.save_with("{folder}/pages", add => {
+  io.save_with(path_in(folder), add => {
     add(label(salt))
     for _ in 0..page_count { add(slots) }
   })
@@ -40,12 +43,14 @@ pub fn create(folder: Path, salt: u32, page_count: PageCount) {
 
 // Refuses the file unless it was created with this salt.
 pub fn open(folder: Path, salt: u32) -> PageFile {
-  file = io.open_to_write("{folder}/pages", create: false)
+  file = io.open_to_write(path_in(folder), create: false)
   var stored = [u8(0); label_size]
   size = file.read_at(0, edit stored)
   if stored[..size] != label(salt) { fail Damaged.foreign_pages }
   PageFile { file }
 }
+
+pub fn PageFile.check_location(self, folder: Path) { location.check(@file, path_in(folder)) }
 
 fn position_of(number: PageNumber, slot: Slot) -> Size {
   claim result >= label_size

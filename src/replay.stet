@@ -52,7 +52,7 @@ pub fn run(folder: Path, plan: Plan) {
   print_row("request", "what", "replayed", "wait ms", "backlog", "log bytes")
   for kill in 0..plan.kills {
     replay.serve_until(edit db, Int(i128(kill) * plan.requests / plan.kills))
-    _ = take db
+    db.abandon()
     db = replay.restart(folder, kill + 1)
   }
 
@@ -63,8 +63,12 @@ pub fn run(folder: Path, plan: Plan) {
   left = db.backlog()
   while db.idle_turn() is not :nothing_to_do {}
   db.close()
+
+  // Opening it once more shows what's in the files. That comes first, since the folder could be
+  // replaced while a line waits for its reader.
+  db = store.open(folder)
   print("Idle turns repaired the last {left.with_noun("page", "pages")}.")
-  replay.check_every_sheet(folder)
+  replay.check_every_sheet(edit db)
 }
 
 fn Replay.save_earlier_answers(edit self, edit db: Store) {
@@ -150,8 +154,7 @@ fn Replay.check(self, sheet: Page) {
   if sheet.body != @acknowledged.sheet(sheet.number) { fail WrongSheet { room: sheet.number } }
 }
 
-// Opens the store once more, so that it checks what's in the files.
-fn Replay.check_every_sheet(self, folder: Path) {
+fn Replay.check_every_sheet(self, edit db: Store) {
   // It prints nothing until each room's sheet has passed.
   claim before print(_) {
     every room in 0..@plan.rooms {
@@ -159,7 +162,6 @@ fn Replay.check_every_sheet(self, folder: Path) {
     }
   }
 
-  var db = store.open(folder)
   for room in 0..@plan.rooms { @check(db.read(room)) }
   print("Every room holds just the answers that were acknowledged.")
   print("Fingerprint: {commands.fingerprint(edit db)}")

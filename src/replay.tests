@@ -40,7 +40,8 @@ test "the last check finds a wrong sheet in any room, and doesn't say that all i
   var replay = new_replay(three_rooms), db = store.open("db")
   replay.make(edit db, each(Mistake.all), room)
   db.close()
-  expect replay.check_every_sheet("db") fails WrongSheet { room }
+  var reopened = store.open("db")
+  expect replay.check_every_sheet(edit reopened) fails WrongSheet { room }
   expect printed() == ""
 }
 

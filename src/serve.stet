@@ -55,6 +55,11 @@ fn answer_batch(edit db: Store, batch: [Request]) {
   claim never uses Stdin
   claim Store.idle_turn never called and Store.finish_recovery never called
 
+  if batch.is_empty() { return }
+
+  // Reading a page that isn't behind wouldn't notice, and a check for each would double its cost.
+  db.check_location()
+
   last_save = batch.find_last_where(request => request is :save(_))
   var done = 0
   while done < batch.size {

@@ -5,6 +5,7 @@ import io
 import ./checkpoint { Checkpoint }
 import ./damage { Damaged }
 import ./history { History }
+import ./location { Moved }
 import ./page { Change, Page, PageNumber }
 import ./page_file { PageCopy, PageCount, PageFile }
 import ./page_table { Entry, PageTable }
@@ -61,7 +62,7 @@ pub type Store {
   table: PageTable,
   since_checkpoint: Work = Work {},
   pub readonly is_stopped: Bool = false,
-  _lock: io.Lock,
+  lock: io.Lock,
 }
   // A failed write, sync or removal stops the store, and is reported.
   claim every pub method { @is_stopped or no_change_failed() }
@@ -142,11 +143,12 @@ fn lock(folder: Path) -> io.Lock {
 // Makes a store of blank pages. It only counts as one once the checkpoint is there.
 pub fn create(folder: Path, page_count: PageCount) {
   io.make_folders(folder)
-  _lock = lock(folder)
+  held = lock(folder)
   if not io.list_names(folder).is_empty() { fail Refusal.folder_not_empty }
 
   salt = u32(Random.below(1 << 32))
   page_file.create(folder, salt, page_count)
+  location.check(held.file, folder)  // The pages may have taken a long time.
   wal.create(folder, salt)
   copies = List.filled(page_count, PageCopy {})
   checkpoint.save(folder, Checkpoint { salt, log: Extent {}, copies })
@@ -204,7 +206,7 @@ pub fn open(folder: Path, tuning: Tuning = Tuning {}) -> Store {
   pages = page_file.open(folder, salt)
   var table = PageTable(copies)
   scanned = wal.open(folder, salt, log, tuning.segment_bytes, found => table.note(found))
-  Store { folder, tuning, pages, wal: scanned, table, _lock: held }
+  Store { folder, tuning, pages, wal: scanned, table, lock: held }
 }
 
 pub fn Store.page_count(self) -> Size { @table.entries.size }
@@ -220,6 +222,24 @@ pub fn Store.missing_changes(self, number: PageNumber) -> Size {
 
 pub fn Store.log_bytes(self) -> Int { @wal.kept_bytes() }
 
+// The log and the checkpoint are reached by the folder's name. So this stops the store unless that
+// still leads to the folder that it has locked, with the page file that it has open.
+pub fn Store.check_location(edit self) {
+  claim fails == @is_stopped
+  claim identical(@table, old @table) and @since_checkpoint == old @since_checkpoint
+
+  if @is_stopped { fail Refusal.stopped }
+
+  @is_stopped = true
+  @check_names()
+  @is_stopped = false
+}
+
+fn Store.check_names(self) {
+  location.check(@lock.file, @folder)
+  @pages.check_location(@folder)
+}
+
 // Returns the page with every committed change in it. If it's behind, the changes that it lacks are
 // replayed only in memory, so it stays behind.
 pub fn Store.peek(edit self, number: PageNumber) -> Page {
@@ -234,17 +254,20 @@ pub fn Store.peek(edit self, number: PageNumber) -> Page {
   }
 
   // It only reads, one page at most, and brings no checkpoint nearer.
-  claim never uses files except [PageFile.read, Wal.read]
+  claim never uses files except [PageFile.read, Wal.read, location.check]
   claim PageFile.read.calls.size <= 1
   claim identical(@table, old @table) and @since_checkpoint == old @since_checkpoint
 
-  // It stops the store just when it can't read a copy that no checkpoint has saved.
+  // It stops the store just when that has moved, or it can't read a copy that no checkpoint has
+  // saved.
   claim @is_stopped
     == (old @is_stopped
+      or Store.check_location failed _
       or any PageFile.read(_, asked, wanted) failed _ { wanted != @table.entries[asked].saved })
 
   if @is_stopped { fail Refusal.stopped }
   if number >= @page_count() { fail Refusal.no_such_page(number) }
+  if @table.entries[number].is_behind() { @check_location() }
 
   Entry { saved, newest, .. } = @table.entries[number]
   var contents = @pages.read(number, newest) catch e {
@@ -291,7 +314,7 @@ pub fn Store.read(edit self, number: PageNumber) -> Page {
   claim keeps_commits(old @table, @table)
 
   // It reads, writes and repairs no other page.
-  claim never uses files except [PageFile.read, PageFile.write, Wal.read]
+  claim never uses files except [PageFile.read, PageFile.write, Wal.read, location.check]
   claim before PageFile.read(_, asked) { asked == number }
   claim before PageFile.write(_, written) {
     written.number == number and written.version == (old @table.entries)[number].committed()
@@ -325,6 +348,7 @@ pub fn Store.fetch(edit self, number: PageNumber, may_repair: Bool = true) -> Pa
       Damaged(damage) => fail Unavailable { page: number, cause: :damage(damage) }
       io.Error(error) => fail Unavailable { page: number, cause: :disk(error) }
       Refusal(refusal) => fail refusal
+      Moved(moved) => fail moved
     }
   }
 }
@@ -387,7 +411,13 @@ pub fn Store.commit(edit self, changes: [Change]) {
   }
 
   // It reads, writes and repairs only the pages that it names.
-  claim never uses files except [PageFile.read, PageFile.write, Wal.read, Wal.append]
+  claim never uses files except [
+    PageFile.read,
+    PageFile.write,
+    Wal.read,
+    Wal.append,
+    location.check,
+  ]
   claim before PageFile.read(_, asked) { names_page(changes, asked) }
   claim before PageFile.write(_, written) { names_page(changes, written.number) }
   claim keeps_other_pages(old @table, @table, changes)
@@ -397,6 +427,7 @@ pub fn Store.commit(edit self, changes: [Change]) {
   if changes.is_empty() { return }
 
   (touched, records) = @prepare(changes)
+  @check_location()
   @is_stopped = true
   start = @wal.end
   @wal.append(records)
@@ -549,7 +580,7 @@ pub fn Store.checkpoint(edit self) {
     saving.log.end == old @wal.end and saving.salt == old @wal.salt
   }
 
-  claim never uses files except [PageFile.sync, checkpoint.save, Wal.release_before]
+  claim never uses files except [PageFile.sync, checkpoint.save, Wal.release_before, location.check]
   claim before Wal.release_before(_, position) {
     any checkpoint.save(_, saved) returned _ { saved.log.start == position }
   }
@@ -559,6 +590,7 @@ pub fn Store.checkpoint(edit self) {
   log = Extent { start: @table.oldest_missing(@wal.end), end: @wal.end }
   @is_stopped = true
   @pages.sync()
+  @check_names()  // This follows the sync, which may take a long time.
   checkpoint.save(@folder, Checkpoint { salt: @wal.salt, log, copies: @table.newest_copies() })
   @table.note_saved()
   @wal.release_before(log.start)
@@ -585,3 +617,6 @@ pub fn Store.close(take self) {
   @wal.close_segment()
   @checkpoint()
 }
+
+// Drops the store as a kill would, but fails if opening its folder again would find another.
+pub fn Store.abandon(take self) { @check_location() }

@@ -1,6 +1,7 @@
 #!/usr/bin/env python3
 """Copies, moves and links real stores, as a person might, and checks that no save is lost."""
 import os
+import signal
 import subprocess
 import time
 from pathlib import Path
@@ -97,5 +98,29 @@ def replaced_folder():
             assert output("recover db") == "Repaired 0 pages.\nFingerprint: 6ef9dd7f\n"
 
 
+def replaced_while_created():
+    new_stores("B")
+    before = files("B")
+    for _ in range(20):
+        shell("rm -rf db && mkdir db")
+        with subprocess.Popen([PROGRAM, "create", "db", "10000"], stdout=PIPE) as creator:
+            while creator.poll() is None and not os.listdir("db"):
+                time.sleep(0.001)
+            creator.send_signal(signal.SIGSTOP)
+            time.sleep(0.1)
+            is_in_time = "pages" not in os.listdir("db")
+            if is_in_time:
+                shell("mv db db.old && mv B db")
+            creator.send_signal(signal.SIGCONT)
+            stdout, _ = creator.communicate()
+
+        if is_in_time:
+            assert (creator.returncode, stdout) == (1, b"") and files("db") == before
+            return
+
+    raise AssertionError("the pages were always written too soon")
+
+
 another_stores_log()
 replaced_folder()
+replaced_while_created()
