@@ -121,6 +121,21 @@ def replaced_while_created():
     raise AssertionError("the pages were always written too soon")
 
 
+def overwritten_pages():
+    for rest in ["get 0 0\n", "get 2 0\n", "progress 0\n", "save 0 0 1 C\n", ""]:
+        for transfer in ["cp", "mv"]:
+            new_stores("A", "B")
+            output("serve A", "save 0 0 0 A\n")
+            output("serve B", "save 0 0 0 B\n")
+            server = start("A", "save 1 0 0 NEW")
+            shell(f"cp A/pages right && {transfer} B/pages A/pages")
+            expect_to_stop(server, rest, "A")
+
+            shell("cp right A/pages")
+            assert (answers("A", 0), answers("A", 1)) == ("A", "NEW")
+
+
 another_stores_log()
 replaced_folder()
 replaced_while_created()
+overwritten_pages()
