@@ -30,17 +30,34 @@ fn for_each_file(from: Path, to: Path, transfer: fn(Path, Path) fails io.Error) 
 
 fn copy_files(from: Path, to: Path) { for_each_file(from, to, (a, b) => io.copy_file(a, b)) }
 
-// Each leaves the store in "moved", and something else in "db".
-type Replacement = other_folder | empty_folder | backup_folder | linked_folder | backup_files
+// Like `cp`, this writes into the file that's there.
+fn overwrite(from: Path, to: Path) {
+  file = io.open_to_write(to)
+  file.resize(0)
+  file.write_at(0, io.read(from))
+}
+
+// Each leaves the store, or a copy of it, in "moved", and something else in "db".
+type Replacement =
+  | other_folder
+  | empty_folder
+  | backup_folder
+  | linked_folder
+  | backup_files
+  | other_pages
+  | other_files
 
 fn Replacement.make(self) {
   match self {
     :backup_files => for_each_file("db", "moved", (a, b) => io.rename(a, b))
+    :other_pages | :other_files => copy_files("db", "moved")
     else => io.rename("db", "moved")
   }
 
   match self {
     :other_folder => io.rename("other", "db")
+    :other_pages => overwrite("other/pages", "db/pages")
+    :other_files => for_each_file("other", "db", (a, b) => overwrite(a, b))
     :empty_folder => io.make_folders("db")
     :backup_folder | :backup_files => copy_files("moved", "db")
     :linked_folder => for_each_file("moved", "db", (a, b) => file_details.make_hard_link(a, b))
