@@ -45,6 +45,9 @@
 - A store whose folder or `pages` has been moved or replaced stops, and doesn't follow it. So does
   one that can't look up either name. The moved store is left as after a kill. `serve` looks before
   each batch of requests, and every command looks before it uses the log or saves a checkpoint.
+- The label of `pages` is read with each page, even a blank one, and before each checkpoint. If it
+  isn't the store's, the store stops. If the disk can't read it, that counts as a failed read of the
+  page, or a failed checkpoint. A `status` request doesn't read it.
 - A commit that's cut off is kept whole if all of it reached the log, and otherwise dropped whole.
   Once a restart has shown it, it stays. Damage to the last commit looks the same, so that's dropped
   too, unless a checkpoint saw it or it begins a log file.

@@ -6,6 +6,7 @@ pub type Damaged =
   | older_checkpoint
   | bookmark
   | foreign_pages
+  | overwritten_pages
   | foreign_log(name: Text)
 
 pub Damaged is Shown {
@@ -16,6 +17,7 @@ pub Damaged is Shown {
       :checkpoint => "the checkpoint is damaged"
       :older_checkpoint => "the checkpoint is an older one, whose log has been released"
       :foreign_pages => "the pages and the checkpoint aren't marked as the same store's"
+      :overwritten_pages => "the pages were overwritten while in use, and lack this store's label"
       :foreign_log(name) => "{name} is another store's log file, or is damaged"
       :bookmark => "the log's bookmark is damaged, or is another store's"
     }

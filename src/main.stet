@@ -18,6 +18,7 @@ claim never uses files except [
   store.Store.read,
   store.Store.commit,
   store.Store.checkpoint,
+  page_file.PageFile.check_label,
 ]
 
 claim never uses io.remove except [wal.Wal.release_before]

@@ -19,14 +19,23 @@ pub data PageCopy { version: Size = 0, slot: Slot = :first }
 // checkpoint after a restart could hold up requests while most of the file was written out.
 const max_unsynced_writes = 1024
 
-pub type PageFile { file: io.File, unsynced_writes: Size = 0 }
+pub type PageFile { file: io.File, salt: u32, unsynced_writes: Size = 0 }
 
 pub const label_size = stored_size
 
-fn label(salt: u32) -> [u8; label_size] {
-  var stored = [u8(0); label_size]
+// The label begins with the store's mark, and the rest is zeros.
+const mark_size = 12
+
+fn mark(salt: u32) -> [u8; mark_size] {
+  var stored = [u8(0); mark_size]
   stored[..8].copy_from("pages of".bytes)
   stored.store_le32(8, salt)
+  stored
+}
+
+fn label(salt: u32) -> [u8; label_size] {
+  var stored = [u8(0); label_size]
+  stored[..mark_size].copy_from(mark(salt))
   stored
 }
 
@@ -47,10 +56,22 @@ pub fn open(folder: Path, salt: u32) -> PageFile {
   var stored = [u8(0); label_size]
   size = file.read_at(0, edit stored)
   if stored[..size] != label(salt) { fail Damaged.foreign_pages }
-  PageFile { file }
+  PageFile { file, salt }
 }
 
 pub fn PageFile.check_location(self, folder: Path) { location.check(@file, path_in(folder)) }
+
+// Another store's file may have been copied into this one, and its pages would pass for ours.
+pub fn PageFile.check_label(self) {
+  claim never uses files except [io.File.read_at]
+  claim every file: List<u8> {
+    if succeeds and io.holds(@file.name, file) { file.le32(8) == @salt }
+  }
+
+  var stored = [u8(0); mark_size]
+  size = @file.read_at(0, edit stored)
+  if stored[..size] != mark(@salt) { fail Damaged.overwritten_pages }
+}
 
 fn position_of(number: PageNumber, slot: Slot) -> Size {
   claim result >= label_size
@@ -66,12 +87,15 @@ pub proof fn slots_are_apart(a: PageNumber, a_slot: Slot, b: PageNumber, b_slot:
 
 pub fn PageFile.read(self, number: PageNumber, wanted: PageCopy) -> Page {
   claim if succeeds { result.number == number and result.version == wanted.version }
-  claim if wanted.version == 0 { succeeds and result.body.all(byte => byte == 0) }
+  claim if wanted.version == 0 and PageFile.check_label never failed {
+    succeeds and result.body.all(byte => byte == 0)
+  }
 
-  // It reads just that slot, and returns what the slot holds.
+  // It reads just that slot and the label, and returns what the slot holds.
   claim never uses files except [io.File.read_at]
   claim before io.File.read_at(_, at, into) {
-    at == position_of(number, wanted.slot) and into.size == stored_size
+    (at == position_of(number, wanted.slot) and into.size == stored_size)
+      or at + into.size <= label_size
   }
 
   claim every file: List<u8> {
@@ -81,9 +105,14 @@ pub fn PageFile.read(self, number: PageNumber, wanted: PageCopy) -> Page {
     }
   }
 
-  if wanted.version == 0 { return Page.blank(number) }
+  if wanted.version == 0 {
+    @check_label()
+    return Page.blank(number)
+  }
+
   var stored = [u8(0); stored_size]
   size = @file.read_at(position_of(number, wanted.slot), edit stored)
+  @check_label()  // This comes second, so that a copy can't slip in between the two reads.
   page.decode(stored[..size], number, wanted.version) else fail Damaged.page(number)
 }
 

@@ -146,7 +146,9 @@ test "a page that fails only when the commit reads it again refuses just its own
   var db = store.open("db")
   db.finish_recovery()
   lines = ["save 0 0 2 C", "save 2 0 2 C 1 0 2 C", "get 2 0", "save 2 0 0 D"]
-  Disk.failing_calls = [5]  // Each of the three pages is read once, and then two of them again.
+
+  // Each of the three pages is read once, and then two of them again, each time with the label.
+  Disk.failing_calls = [2 * 5]
   answer(edit db, lines.filter_map(line => protocol.parse(line, 3)))
   expect Stdout.out.utf8_lossy() == "ok\nerror room 1 unavailable\n{row("AB")}\nok\n"
   expect List.filled_by(3, room => traffic.draw_row(db.read(room).body[..3]))

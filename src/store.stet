@@ -32,7 +32,8 @@ pub Refusal is Shown {
       :folder_not_empty => "a new store needs an empty folder"
       :in_use => "the store is open in another process"
       :no_such_page(number) => "there's no page {number}"
-      :stopped => "the store stopped after a disk failure, and has to be opened again"
+      :stopped =>
+        "the store stopped after a disk failure or a wrong file, and has to be opened again"
     }
   }
 }
@@ -258,11 +259,12 @@ pub fn Store.peek(edit self, number: PageNumber) -> Page {
   claim PageFile.read.calls.size <= 1
   claim identical(@table, old @table) and @since_checkpoint == old @since_checkpoint
 
-  // It stops the store just when that has moved, or it can't read a copy that no checkpoint has
-  // saved.
+  // It stops the store just when it finds that its files were moved or overwritten, or can't read a
+  // copy that no checkpoint has saved.
   claim @is_stopped
     == (old @is_stopped
       or Store.check_location failed _
+      or PageFile.read failed Damaged.overwritten_pages
       or any PageFile.read(_, asked, wanted) failed _ { wanted != @table.entries[asked].saved })
 
   if @is_stopped { fail Refusal.stopped }
@@ -272,7 +274,7 @@ pub fn Store.peek(edit self, number: PageNumber) -> Page {
   Entry { saved, newest, .. } = @table.entries[number]
   var contents = @pages.read(number, newest) catch e {
     // A restart can rebuild an unsaved copy, unless a checkpoint releases its records first.
-    if newest != saved { @is_stopped = true }
+    if newest != saved or e is Damaged.overwritten_pages { @is_stopped = true }
     fail e
   }
 
@@ -580,17 +582,28 @@ pub fn Store.checkpoint(edit self) {
     saving.log.end == old @wal.end and saving.salt == old @wal.salt
   }
 
-  claim never uses files except [PageFile.sync, checkpoint.save, Wal.release_before, location.check]
+  claim never uses files except [
+    PageFile.sync,
+    checkpoint.save,
+    Wal.release_before,
+    location.check,
+    PageFile.check_label,
+  ]
+
   claim before Wal.release_before(_, position) {
     any checkpoint.save(_, saved) returned _ { saved.log.start == position }
   }
 
-  if @is_stopped { fail Refusal.stopped }
+  @check_location()
 
   log = Extent { start: @table.oldest_missing(@wal.end), end: @wal.end }
   @is_stopped = true
   @pages.sync()
-  @check_names()  // This follows the sync, which may take a long time.
+
+  // The sync may have taken a long time. If these aren't its pages, it needs all of its log.
+  @check_names()
+  @pages.check_label()
+
   checkpoint.save(@folder, Checkpoint { salt: @wal.salt, log, copies: @table.newest_copies() })
   @table.note_saved()
   @wal.release_before(log.start)
@@ -619,4 +632,7 @@ pub fn Store.close(take self) {
 }
 
 // Drops the store as a kill would, but fails if opening its folder again would find another.
-pub fn Store.abandon(take self) { @check_location() }
+pub fn Store.abandon(take self) {
+  @check_location()
+  @pages.check_label()
+}

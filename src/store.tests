@@ -348,6 +348,16 @@ test "a commit stops the store if the sync that limits unsynced writes fails" {
   expect again.text(0) == "b"
 }
 
+test "a checkpoint that can't read the label stops the store, and releases no log" {
+  killed_store()
+  var store = open("db", tiny)
+  for number in 0..3 { _ = store.read(number) }
+  Disk.read_at_yielding.answer_next(:failed(:other))
+  expect store.checkpoint() fails io.Error { reason: :other, .. }
+  expect_stopped(store)
+  expect open("db").backlog() == 3
+}
+
 test "idle turns come back to a page that they once failed to read" {
   killed_store()
   var store = open("db", tiny)
