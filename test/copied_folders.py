@@ -135,7 +135,25 @@ def overwritten_pages():
             assert (answers("A", 0), answers("A", 1)) == ("A", "NEW")
 
 
+def linked_snapshot():
+    new_stores("db")
+    kill_after("db", "save 0 0 0 A")
+    shell("cp -al db snap")
+    expect_refused("db", "link")
+    expect_refused("snap", "link")
+    shell("rm -r snap")
+
+    # A store that's open already goes on, and the snapshot stays shut.
+    server = start("db", "status")
+    shell("cp -al db snap")
+    assert server.communicate("save 0 0 1 B\n") == ("ok\n", "") and server.returncode == 0
+    expect_refused("snap", "link")
+    shell("rm snap/pages")
+    assert answers("db", 0) == "AB"
+
+
 another_stores_log()
 replaced_folder()
 replaced_while_created()
 overwritten_pages()
+linked_snapshot()
