@@ -1,4 +1,5 @@
 // Whatever a store has been through, a file that's removed or replaced never gives a wrong page.
+import file_details
 import io
 import system { FakeDisk }
 import ./crashes { Fault, Model, Run, Runs, Step }
@@ -199,4 +200,39 @@ test "a log file that isn't the store's is refused by name, whatever its number 
     name = "log-{number.zero_pad(17)}"
     expect_refused_for(name, replaced(sound, name, stray))
   }
+}
+
+// Returns false if the store is refused.
+fn use_snapshot() -> Bool {
+  var snapshot = store.open("snap") catch e {
+    expect "{e}".contains("link")
+    return false
+  }
+
+  snapshot.commit(List.filled_by(3, number => Change { page: number, offset: 0, bytes: [255] }))
+  snapshot.close()
+  true
+}
+
+test "whichever files a snapshot shares with a store, using it changes none of the store's" (
+  runs: Runs,
+) {
+  linked = each("", "pages", "checkpoint", "bookmark", "log-")
+  var model = store_after(runs, salt: 1)
+  sound = files()
+  io.make_folders("snap")
+  for name, bytes in sound {
+    if name.starts_with(linked) {
+      file_details.make_hard_link("db/{name}", "snap/{name}")
+    } else {
+      io.save("snap/{name}", bytes)
+    }
+  }
+
+  has_opened = use_snapshot()
+  expect files() == sound
+  expect has_opened != "pages".starts_with(linked)
+
+  io.remove_tree("snap")
+  expect not model.run([:read(0), :read(1), :read(2)], :kill, 1000, 0)
 }
