@@ -48,6 +48,7 @@
 - The label of `pages` is read with each page, even a blank one, and before each checkpoint. If it
   isn't the store's, the store stops. If the disk can't read it, that counts as a failed read of the
   page, or a failed checkpoint. A `status` request doesn't read it.
+- Hard links to `pages` are counted only as a store opens, so a `serve` that's running goes on.
 - A commit that's cut off is kept whole if all of it reached the log, and otherwise dropped whole.
   Once a restart has shown it, it stays. Damage to the last commit looks the same, so that's dropped
   too, unless a checkpoint saw it or it begins a log file.

@@ -1,4 +1,5 @@
-// What the store fails with when a file doesn't hold what was saved in it. No crash can cause this.
+// What the store fails with when a file doesn't hold what was saved in it, or isn't its alone. No
+// crash can cause this.
 pub type Damaged =
   | page(Int)
   | log(position: Int)
@@ -7,6 +8,7 @@ pub type Damaged =
   | bookmark
   | foreign_pages
   | overwritten_pages
+  | linked_pages
   | foreign_log(name: Text)
 
 pub Damaged is Shown {
@@ -18,6 +20,7 @@ pub Damaged is Shown {
       :older_checkpoint => "the checkpoint is an older one, whose log has been released"
       :foreign_pages => "the pages and the checkpoint aren't marked as the same store's"
       :overwritten_pages => "the pages were overwritten while in use, and lack this store's label"
+      :linked_pages => "the pages file has another hard link, so another store may be using it"
       :foreign_log(name) => "{name} is another store's log file, or is damaged"
       :bookmark => "the log's bookmark is damaged, or is another store's"
     }

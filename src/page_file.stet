@@ -1,5 +1,6 @@
 // The file of pages. Its first block is a label that says whose it is. Then each page has two
 // slots, side by side, so that a new copy can be written without putting the last safe one at risk.
+import file_details
 import io
 import ./damage { Damaged }
 import ./location
@@ -50,9 +51,12 @@ pub fn create(folder: Path, salt: u32, page_count: PageCount) {
   })
 }
 
-// Refuses the file unless it was created with this salt.
+// Refuses the file unless it was created with this salt, and has no other name. Two folders that
+// shared it would write over each other's safe copies.
 pub fn open(folder: Path, salt: u32) -> PageFile {
   file = io.open_to_write(path_in(folder), create: false)
+  if file_details.metadata_of(file).links > 1 { fail Damaged.linked_pages }
+
   var stored = [u8(0); label_size]
   size = file.read_at(0, edit stored)
   if stored[..size] != label(salt) { fail Damaged.foreign_pages }

@@ -1,6 +1,7 @@
 // A page store that accepts work as soon as it has scanned its log. A page that's behind is
 // repaired when a request first needs it, or else in an idle turn. Dropping a Store is the same as
 // killing its process.
+import file_details
 import io
 import ./checkpoint { Checkpoint }
 import ./damage { Damaged }
@@ -176,6 +177,7 @@ pub fn open(folder: Path, tuning: Tuning = Tuning {}) -> Store {
     io.read,
     io.File.read_at,
     io.save,
+    file_details.metadata_of,
   ]
   claim before io.read(path) {
     path == checkpoint.path_in(folder) or wal.is_log_file(folder, path)
