@@ -338,3 +338,38 @@ test "serve ends at once if a reply can't be written" with scenarios {
     expect server.wait_for_exit(1s) == 1 and server.stderr().starts_with("pagestore: ")
   })
 }
+
+fn expect_stray_log_refused(lines: [Str]) {
+  name = "log-00000000000000030"
+  write_file("db/{name}", "thirty bytes of another's log\n")
+  for line in lines {
+    result = run_command(line, "get 1 0\n")
+    expect result.exit_code == 1 and result.stdout == "" and result.stderr.contains(name)
+  }
+}
+
+test "a store is served as db/. until a stray log file turns up" with scenarios {
+  with_tool(() => {
+    expect run_command("create db/. 3") == CommandResult { stdout: "Created a store of 3 rooms.\n" }
+    input = "save 0 0 0 A 0 1 0 A 0 2 0 A\nsave 1 0 0 NEW\nget 1 0\nprogress 0\n"
+    expect run_command("serve db/.", input)
+      == CommandResult { stdout: "ok\nok\n{row("NEW")}{counts([(0, 1), (1, 1), (2, 1)])}" }
+    expect run_command("status db/./.")
+      == CommandResult { stdout: "0 of 3 pages behind, and 0 bytes of log kept\n" }
+    expect run_command("recover db/.")
+      == CommandResult { stdout: "Repaired 0 pages.\nFingerprint: dac0b23d\n" }
+    expect_stray_log_refused(["recover db", "serve db"])
+  })
+}
+
+test "a store is replayed as db/. and is refused once a stray log file turns up" with scenarios {
+  with_tool(() => {
+    plan = "--rooms 3 --earlier 3 --requests 0 --kills 0 --leave-killed"
+    expect run_command("replay db/. {plan}") == CommandResult {
+      stdout: "Saved 3 earlier answers from 3 rooms.\n"
+        + "request  what                                 replayed    wait ms  backlog    log bytes\n",
+    }
+
+    expect_stray_log_refused(["show db 1"])
+  })
+}

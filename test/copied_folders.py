@@ -152,8 +152,19 @@ def linked_snapshot():
     assert answers("db", 0) == "AB"
 
 
+def dotted_paths():
+    for ending in ["/.", "/./.", "//.", "/./"]:
+        new_stores()
+        output(f"create db{ending} 3")
+        output(f"replay {os.getcwd()}/A{ending} --rooms 3 --earlier 3")
+        assert output(f"serve db{ending}", "save 0 0 0 A\n") == "ok\n"
+        for command in ["status {}", "show {} 0", "recover {}"]:
+            assert output(command.format(f"db{ending}")) == output(command.format("db"))
+
+
 another_stores_log()
 replaced_folder()
 replaced_while_created()
 overwritten_pages()
 linked_snapshot()
+dotted_paths()
