@@ -43,6 +43,11 @@ type Command =
 
 Command is cli.Cli
 
+// No file can be named below a Path that ends in "/.", but one that ends in "/./" is fine.
+fn path_of(folder: cli.File) -> Path {
+  if folder.text().ends_with("/.") { "{folder.setting()}/" } else { folder.path() }
+}
+
 fn run() {
   command = cli.read<Command>("pagestore", prints_help: false) catch e {
     if e.reason != :help { fail e }
@@ -51,12 +56,12 @@ fn run() {
   }
 
   match command {
-    :create(folder, rooms) => commands.create(folder.path(), rooms)
-    :serve(folder) => serve.run(folder.path())
-    :replay(folder, plan) => replay.run(folder.path(), plan)
-    :status(folder) => commands.status(folder.path())
-    :show(folder, room) => commands.show(folder.path(), room)
-    :recover(folder) => commands.recover(folder.path())
+    :create(folder, rooms) => commands.create(path_of(folder), rooms)
+    :serve(folder) => serve.run(path_of(folder))
+    :replay(folder, plan) => replay.run(path_of(folder), plan)
+    :status(folder) => commands.status(path_of(folder))
+    :show(folder, room) => commands.show(path_of(folder), room)
+    :recover(folder) => commands.recover(path_of(folder))
   }
 }
 
