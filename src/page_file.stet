@@ -40,7 +40,7 @@ fn label(salt: u32) -> [u8; label_size] {
   stored
 }
 
-fn path_in(folder: Path) -> Path { "{folder}/pages" }
+pub fn path_in(folder: Path) -> Path { "{folder}/pages" }
 
 // Writes every slot now, since on some file systems a failed sync ruins a new block for good.
 pub fn create(folder: Path, salt: u32, page_count: PageCount) {
@@ -91,6 +91,7 @@ pub proof fn slots_are_apart(a: PageNumber, a_slot: Slot, b: PageNumber, b_slot:
 
 pub fn PageFile.read(self, number: PageNumber, wanted: PageCopy) -> Page {
   claim if succeeds { result.number == number and result.version == wanted.version }
+  claim if succeeds { PageFile.check_label returned _ }
   claim if wanted.version == 0 and PageFile.check_label never failed {
     succeeds and result.body.all(byte => byte == 0)
   }

@@ -72,6 +72,9 @@ pub type Store {
     if succeeds { not @is_stopped }
   }
 
+  // So does a check that finds its files moved or overwritten.
+  claim every pub method { @is_stopped or no_check_failed() }
+
   // A store that has stopped refuses all work, and leaves its files as they are.
   claim every pub method {
     if old @is_stopped { fails Refusal.stopped and @is_stopped and changed_no_file() }
@@ -92,6 +95,15 @@ spec fn no_change_failed() -> Bool {
     and io.File.sync never failed
     and io.save never failed
     and io.remove never failed
+}
+
+spec fn no_check_failed() -> Bool {
+  location.check never failed and PageFile.check_label never failed Damaged.overwritten_pages
+}
+
+spec fn has_checked_location(folder: Path) -> Bool {
+  location.check(path: folder) returned _
+    and location.check(path: page_file.path_in(folder)) returned _
 }
 
 pub spec fn changed_no_file() -> Bool {
@@ -256,6 +268,10 @@ pub fn Store.peek(edit self, number: PageNumber) -> Page {
     if succeeds and has_read_only(history) { history.agrees_with_page(result) }
   }
 
+  // It takes nothing from a file that hasn't just passed as this store's.
+  claim if succeeds { PageFile.check_label returned _ }
+  claim before Wal.read(_, _) { has_checked_location(old @folder) }
+
   // It only reads, one page at most, and brings no checkpoint nearer.
   claim never uses files except [PageFile.read, Wal.read, location.check]
   claim PageFile.read.calls.size <= 1
@@ -316,6 +332,7 @@ pub fn Store.read(edit self, number: PageNumber) -> Page {
   }
 
   claim keeps_commits(old @table, @table)
+  claim if succeeds { PageFile.check_label returned _ }
 
   // It reads, writes and repairs no other page.
   claim never uses files except [PageFile.read, PageFile.write, Wal.read, location.check]
@@ -407,6 +424,11 @@ pub fn Store.commit(edit self, changes: [Change]) {
         history.agrees_with_page(written)
       }
     }
+  }
+
+  // It logs nothing until the folder and the pages have passed as this store's.
+  claim before Wal.append(_, _) {
+    has_checked_location(old @folder) and PageFile.check_label returned _
   }
 
   // No change reaches the page file before the log has it.
@@ -577,6 +599,13 @@ pub fn Store.checkpoint(edit self) {
     PageFile.sync returned _
       and saving.copies == (old @table.entries).map(entry => entry.newest)
       and (old @table).needs_nothing_before(saving.log.start)
+  }
+
+  // It's saved only if the folder and the pages have passed as this store's since that sync.
+  claim before checkpoint.save(_, _) {
+    after PageFile.sync returned _ {
+      has_checked_location(old @folder) and PageFile.check_label returned _
+    }
   }
 
   // It records the log's end and salt, so that a restart can tell if any of the log is gone.
