@@ -1,10 +1,8 @@
 # Notes
 
 ## Open questions
-- Should a `progress` stop the store if it can't read a copy that no checkpoint has saved? It does,
-  as a `get` does, so later requests get no reply, though the ticket says that their replies don't
-  depend on it. If it went on, the next checkpoint would release the records that can rebuild that
-  page, against rule 2.
+- Does copying over a log file while it's served count as removing it? README.md says so, since the
+  saves in it are gone either way. `serve` goes on, because a clean close then keeps them all.
 
 ## Rules that must always hold
 1. No request ever sees a page that is missing a committed change.
@@ -17,7 +15,7 @@
 6. Within the limits in README.md, removing one file, or replacing it with an older copy or another
    store's, never makes a command show a wrong sheet or fingerprint.
 7. No kill or power cut, at any moment, makes a sound store be refused.
-8. A commit that doesn't start a log file takes one sync.
+8. A commit that doesn't start a log file takes one sync of the log.
 9. After any kill, power cut or disk failure in `serve`, the store holds just the unrefused saves up
    to some line, each whole, including every one that got `ok`.
 10. However `serve`'s input is split or timed, the sheets and replies, apart from `status`, are
@@ -25,7 +23,7 @@
 11. A refused request changes no answer, and no reply is held back to wait for more input.
 12. A `progress` request leaves every file, every answer and the backlog as they were.
 13. Every other request, apart from `status`, gets the same reply with or without `progress` lines
-    around it, unless the store has to stop for rule 2.
+    around it, except that a `progress` stops the store wherever a `get` would.
 14. Within README.md's limits, a save that got `ok` can be read back from the store that took it.
 15. Within those limits, no command shows another store's answers, or changes another store's files.
 

@@ -85,24 +85,42 @@ The other commands work on a store that's already there:
 It exits with 1 if the store or the disk fails, or if its output can't be written, and with 2 for a
 wrong command line.
 
-## If files are missing or mixed
+## If files are missing, mixed or moved
 
-Every command refuses a store that has lost a log file that it needs, or that has another store's
-`pages`, `checkpoint` or `bookmark`. It exits with 1 and changes no file, so putting the right one
-back restores every answer. With an older copy of a file, a command gives the right answers or exits
-with 1.
+Every command refuses a store that:
+
+- has lost a log file that it needs, or has another store's `pages`, `checkpoint` or `bookmark`. Put
+  the right one back.
+- holds a log file that isn't its own, whatever its number. Remove the file that the message names.
+- has a second hard link to its `pages`, as after `cp -al`. Remove the other link.
+
+It exits with 1 and changes no file, so that restores every answer. With an older copy of a file, a
+command gives the right answers or exits with 1.
+
+If a running command's folder is moved or replaced, or another store's `pages` is copied over its
+own, it says why and exits with 1 as it goes on with its work. It changes nothing in what took their
+place. The moved folder, or the store with its own `pages` back, has every save that got `ok`.
 
 Damage to the last commit can't be told from a write that was cut off, so that commit is dropped.
 The command goes on, and says so on standard error:
 
     pagestore: dropped 30000 bytes at the log's end
 
-Two things can go unnoticed:
+## Limits
 
-- **A last log file that's cut exactly between two commits.** The later ones are lost, unless a
-  checkpoint saw them, in which case the store is refused. An older copy of that file is such a cut.
-- **Files mixed from two copies of one store that have both been used since.** Sheets can then be
-  wrong. A backup from before a commit was dropped counts as such a copy.
+- **A replacement midway** through opening, closing, a request or an idle turn may go unnoticed.
+- **Two wrong files** may go unnoticed, such as a lost log together with an older `bookmark`.
+- **Cutting `pages`, copying an older one over it, or removing the log, while it's served,** can
+  make rooms unavailable for good. Copying over a log file removes what it held.
+- **A cut or damaged end of the log** can lose many commits, and the warning counts only the bytes
+  that are still there.
+- **A last log file that's cut exactly between two commits** goes unnoticed. The later ones are
+  lost, unless a checkpoint saw them, in which case the store is refused. An older copy of that file
+  is such a cut.
+- **Files mixed from two copies of one store that have both been used since** can go unnoticed, and
+  sheets can then be wrong. A backup from before a commit was dropped counts as such a copy.
+- **A killed store** needs some free disk space to open.
+- **Repeated `progress` sweeps** are slow while pages are behind.
 
 ## How it works
 
@@ -122,14 +140,17 @@ Each store draws a random 32-bit salt, and every file is tied to it. The checkpo
 `pages` begins with a label that repeats it, and it seeds the checksums of the log and the bookmark.
 Two stores have the same salt by a chance of one in four billion.
 
+A page doesn't hold the salt, so the label is read again with each one. The log and the checkpoint
+are reached by name, so before using them the store checks that the names of its folder and of
+`pages` still lead to the ones that it has open (src/location.stet).
+
 `serve` is src/serve.stet. It takes a batch of the requests that are waiting (src/inbox.stet), reads
 their pages, works out the replies and changes (src/replies.stet), commits once, and then replies.
 
 ## What's proved
 
 Each rule here is about one call, and trusts Stet's file library. No proof follows the files through
-a crash, or shows that a valid request succeeds. None covers a folder or a file that's replaced
-while the store is open, which can lose answers or show wrong ones (see REVIEWS.md).
+a crash, or shows that a valid request succeeds.
 
 **Reads and commits**
 - A read returns the page at its latest committed version, going by the changes that the scan found
@@ -166,9 +187,14 @@ while the store is open, which can lose answers or show wrong ones (see REVIEWS.
   bookmark. Any other commit syncs the log once, and creates no file. Either may sync `pages` too.
 - A release that removes the last log file succeeds only if it has saved the log's end in the
   bookmark. That the bookmark is saved first is only tested.
-- Opening a store neither succeeds nor writes until the check of the label against the checkpoint's
-  salt has passed. What that check refuses is only tested, and so is what a restart makes of the
-  bookmark.
+- Opening a store neither succeeds nor writes until `pages` and the log files that it found have
+  passed their checks against the checkpoint's salt. What those checks refuse, hard links included,
+  is only tested. So are finding every log file, and what a restart makes of the bookmark.
+- A read or a peek returns a page only if the label, read in that same call, has passed its check.
+  Before it reads the log, the names of the folder and of `pages` have to pass theirs.
+- A commit logs nothing, and a checkpoint isn't saved and releases no log, until both names and the
+  label have passed in that same call. A name that fails, or a wrong label, stops the store. That a
+  moved or replaced one does fail is only tested.
 
 **Formats**
 - A page, or a record of version 1 or later, decodes to what was encoded. A page is written to its
@@ -222,6 +248,9 @@ at the end every page, with the answers that were acknowledged.
   file. src/wrong_files.tests tries each file in turn after random work and faults, and
   test/wrong_files.py does so through the commands. The crash tests show that no sound store is
   refused.
+- That a running command shows and changes only its own store. src/replacements.tests replaces its
+  folder or its files in seven ways, at each read of its input and each write of its output.
+  test/copied_folders.py uses real kills, `cp`, `mv` and hard links, and paths such as `db/.`.
 - That `serve`'s replies and sheets are those of one request at a time, however its input is split
   or timed, and that after a fault it holds the saves up to some line, with all that got `ok`.
   src/senders.tests compares it with a plain list, with a fault at each write and at each file call.

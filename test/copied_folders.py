@@ -99,11 +99,13 @@ def replaced_folder():
 
 
 def replaced_while_created():
+    """Pauses `create` as it writes its pages, and tries again if it was too quick for that."""
     new_stores("B")
     before = files("B")
     for _ in range(20):
         shell("rm -rf db && mkdir db")
-        with subprocess.Popen([PROGRAM, "create", "db", "10000"], stdout=PIPE) as creator:
+        command = [PROGRAM, "create", "db", "10000"]
+        with subprocess.Popen(command, stdout=PIPE, stderr=PIPE) as creator:
             while creator.poll() is None and not os.listdir("db"):
                 time.sleep(0.001)
             creator.send_signal(signal.SIGSTOP)
