@@ -172,20 +172,17 @@ pub fn is_first_in_commit(bytes: [u8], position: Size) -> Bool { bytes.le64(4) =
 // `bytes` begins with a commit that isn't whole. A commit is only written once the one before it is
 // safe, so a record of a later one shows that this is damage, and not a write that was cut off.
 pub fn has_later_commit(bytes: [u8], salt: u32, position: Size) -> Bool {
-  for at in 0..bytes.size {
-    if read_header(bytes[at..], salt, position + at) is some(header) and header.commit > position {
-      return true
-    }
-  }
-
-  false
+  has_record_since(position + 1, bytes, salt, position)
 }
 
-// `bytes` was found at this position, and has a record somewhere that this store wrote just there.
-pub fn has_any_record(bytes: [u8], salt: u32, position: Size) -> Bool {
+// `bytes` was found at this position. Somewhere it has a record that this store wrote just there,
+// for a commit that began at or after `earliest`.
+pub fn has_record_since(earliest: Int, bytes: [u8], salt: u32, position: Size) -> Bool {
   for at in 0..bytes.size {
     here = Size.of(position + at) else return false
-    if read_header(bytes[at..], salt, here) is not none { return true }
+    if read_header(bytes[at..], salt, here) is some(header) and header.commit >= earliest {
+      return true
+    }
   }
 
   false

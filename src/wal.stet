@@ -42,8 +42,8 @@ fn is_own_segment(folder: Path, salt: u32, start: Size) -> Bool {
   path = segment_path(folder, start)
   var sample = [u8(0); sample_size]
   size = io.open(path).read_at(0, edit sample)
-  record.has_any_record(sample[..size], salt, start)
-    or record.has_any_record(io.read(path), salt, start)
+  record.has_record_since(start, sample[..size], salt, start)
+    or record.has_record_since(start, io.read(path), salt, start)
 }
 
 // Returns where each segment starts. A file's name alone ends the segment before it, so each has to

@@ -177,6 +177,13 @@ test "a segment whose start is damaged is still the store's own, and the rest of
   expect versions(Extent { start: 19 * commit_size, end: wal.end }) == [20, 21]
 }
 
+test "another store's segment is refused, even under a number that makes its checksum pass" {
+  create(".", 1)
+  Fs.files[segment(3)] = record.encode_commit([numbered(1)], 2, 0)
+  expect record.decode(Fs.files[segment(3)], 1, 3) is not none
+  expect reopen() fails Damaged.foreign_log(_)
+}
+
 test "a missing segment is refused" {
   _ = with_commits(6)
   start = each(0, 60, 120)
