@@ -23,8 +23,14 @@ pub table Span | offset: Int | size: Int {
 pub type Edits = List<(Number, Span)> where it.size <= 3
 pub type Step = commit(Edits) | read(Number) | idle | checkpoint
 
-// `in_doubt` is what the pages hold if the commit that was under way took effect.
-pub data Model { pages: List<List<u8>>, in_doubt: List<List<u8>>? = none, edits: Int = 0 }
+// `in_doubt` is what the pages hold if the commit that was under way took effect. `dropped` has
+// what `edits` was after each such commit that didn't.
+pub data Model {
+  pages: List<List<u8>>,
+  in_doubt: List<List<u8>>? = none,
+  edits: Int = 0,
+  dropped: List<Int> = [],
+}
 
 pub fn new_store() -> Model {
   store.create("db", 3)
@@ -61,6 +67,7 @@ fn Model.restart(edit self) -> Store {
   recovered = full_recovery.contents("db")
   expect recovered == @pages or recovered == @in_doubt
   db = store.open("db", tuning)
+  if @in_doubt is some(pages) and pages != recovered { @dropped.push(@edits) }
   (@pages, @in_doubt) = (recovered, none)
   db
 }

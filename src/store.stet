@@ -444,6 +444,7 @@ pub fn Store.commit(edit self, changes: [Change]) {
     Wal.append,
     location.check,
   ]
+
   claim before PageFile.read(_, asked) { names_page(changes, asked) }
   claim before PageFile.write(_, written) { names_page(changes, written.number) }
   claim keeps_other_pages(old @table, @table, changes)

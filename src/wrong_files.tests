@@ -100,10 +100,18 @@ fn Model.try_older_copies(self, backups: [Files]) {
 }
 
 test "after any work and any faults, no older copy of a file gives a wrong page" (runs: Runs) {
-  var model = crashes.new_store(), backups = List<Files>()
-  for run in runs {
+  var model = crashes.new_store(), backups = List<Files>(), doubts = Map<Size, Int>()
+  for index, run in runs {
     backups.push(files())
+    if model.in_doubt is not none { doubts[index] = model.edits }
     _ = model.run(run.steps, run.fault, run.delay, run.seed, run.closes)
+  }
+
+  // As README.md says, a backup of a commit that was then dropped can bring it back unnoticed.
+  for index, edits in doubts {
+    names = backups[index].keys()
+    last_log = names.last_where(name => name.starts_with("log-")) else continue
+    if model.dropped.has(edits) { _ = backups[index].swap_remove(last_log) }
   }
 
   model.try_older_copies(backups)
