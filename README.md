@@ -111,7 +111,7 @@ The command goes on, and says so on standard error:
 - **A replacement midway** through opening, closing, a request or an idle turn may go unnoticed.
 - **Two wrong files** may go unnoticed, such as a lost log together with an older `bookmark`.
 - **Cutting `pages`, copying an older one over it, or removing the log, while it's served,** can
-  make rooms unavailable for good. Copying over a log file removes what it held.
+  make rooms unavailable for good. Copying over a log file counts as removing it.
 - **A cut or damaged end of the log** can lose many commits, and the warning counts only the bytes
   that are still there.
 - **A last log file that's cut exactly between two commits** goes unnoticed. The later ones are
