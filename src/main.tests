@@ -9,11 +9,43 @@ fn with_tool(scene: fn()) { scenarios.run(main, autostart: false, scene) }
 
 const small = "--rooms 6 --earlier 30 --requests 6"
 
+// With these options, a replay saves its earlier answers and is then killed.
+const killed_at_once = "--requests 0 --kills 0 --leave-killed"
+
+const replay_heading =
+  "request  what                                 replayed    wait ms  backlog    log bytes\n"
+
 fn fingerprint(result: CommandResult) -> Text {
   expect result.exit_code == 0 and result.stderr == ""
   (_, some(rest)) = result.stdout.cut_text("Fingerprint: ") else panic("there's no fingerprint")
   rest
 }
+
+// ---- Creating a store ----
+
+test "create makes a store of blank rooms" with scenarios {
+  with_tool(() => {
+    expect run_command("create one 1") == CommandResult { stdout: "Created a store of 1 room.\n" }
+    expect run_command("create many 1000").stdout == "Created a store of 1,000 rooms.\n"
+    expect run_command("create db 3").stdout == "Created a store of 3 rooms.\n"
+    expect run_command("status db").stdout == "0 of 3 pages behind, and 0 bytes of log kept\n"
+    expect fingerprint(run_command("recover db")) == "6ef9dd7f\n"
+  })
+}
+
+test "create refuses a bad count, and a folder that's in use" with scenarios {
+  with_tool(() => {
+    for bad in ["", "0", "-1", "4294967297", "x"] {
+      expect run_command("create db {bad}").exit_code == 2
+    }
+
+    expect run_command("create db 3").exit_code == 0
+    expect run_command("create db 3")
+      == CommandResult { exit_code: 1, stderr: "pagestore: a new store needs an empty folder\n" }
+  })
+}
+
+// ---- The replay ----
 
 fn is_time(word: Str) -> Bool { word.cut('.').1?.size == 3 and word.to_float() is not none }
 
@@ -104,6 +136,8 @@ test "a replay refuses bad numbers, and a folder that's in use" with scenarios {
   })
 }
 
+// ---- Looking at a killed store, and recovering it ----
+
 fn with_killed_store(scene: fn()) {
   with_tool(() => {
     expect run_command("replay db {small} --idle-turns 0 --leave-killed").exit_code == 0
@@ -133,26 +167,6 @@ test "an unknown room or store is an error" with scenarios {
   })
 }
 
-test "recovery names a damaged page, and repairs the others" with scenarios {
-  with_tool(() => {
-    // Room 0 is saved by the recovery after the kill, and then changes again.
-    _ = run_command("replay db {small} --kills 1 --full --leave-killed")
-    var pages = read_file_bytes("db/pages") else panic("there's no page file")
-    pages[9000] ^= 1
-    write_file("db/pages", pages)
-
-    expect run_command("recover db") == CommandResult {
-      exit_code: 1,
-      stdout: "Repaired 1 page.\n",
-      stderr: "pagestore: page 0 is damaged\n"
-        + "pagestore: the recovery is incomplete, with a backlog of 1\n",
-    }
-
-    expect run_command("status db").stdout.starts_with("1 of 6 pages behind")
-    expect run_command("show db 0").exit_code == 1 and run_command("show db 5").exit_code == 0
-  })
-}
-
 test "whatever fails during a recovery, the answers stay the same" with scenarios {
   with_killed_store(() => check_all_or_nothing("recover db", reads: ["show db 0", "show db 5"]))
 }
@@ -165,30 +179,17 @@ test "two commands at once take turns, or one is refused" with scenarios {
   })
 }
 
-test "create makes a store of blank rooms" with scenarios {
-  with_tool(() => {
-    expect run_command("create one 1") == CommandResult { stdout: "Created a store of 1 room.\n" }
-    expect run_command("create many 1000").stdout == "Created a store of 1,000 rooms.\n"
-    expect run_command("create db 3").stdout == "Created a store of 3 rooms.\n"
-    expect run_command("status db").stdout == "0 of 3 pages behind, and 0 bytes of log kept\n"
-    expect fingerprint(run_command("recover db")) == "6ef9dd7f\n"
-  })
-}
-
-test "create refuses a bad count, and a folder that's in use" with scenarios {
-  with_tool(() => {
-    for bad in ["", "0", "-1", "4294967297", "x"] {
-      expect run_command("create db {bad}").exit_code == 2
-    }
-
-    expect run_command("create db 3").exit_code == 0
-    expect run_command("create db 3")
-      == CommandResult { exit_code: 1, stderr: "pagestore: a new store needs an empty folder\n" }
-  })
-}
+// ---- Serving ----
 
 // The reply to a `get` of a seat whose answers begin and end like this.
 fn row(start: Str, end: Str = "") -> Text { "ok {start.pad_end(120 - end.size, '.')}{end}\n" }
+
+// The reply to a `progress` of a room where just these seats have these counts.
+fn counts(by_seat: [(Int, Int)]) -> Text {
+  var all = List.filled(34, 0)
+  for (seat, count) in by_seat { all[seat] = count }
+  "ok{all.map(count => " {count}").join("")}\n"
+}
 
 fn served(input: Str) -> Text {
   result = run_command("serve db", input)
@@ -220,7 +221,7 @@ test "a district saves its own answers, and goes on after requests that are refu
 
 test "a killed store is served at once, with the changes that its pages lack" with scenarios {
   with_tool(() => {
-    _ = run_command("replay db --rooms 3 --earlier 5000 --requests 0 --kills 0 --leave-killed")
+    _ = run_command("replay db --rooms 3 --earlier 5000 {killed_at_once}")
     expect served("get 1 4\nsave 2 0 0 ZZ..ZZ 0 33 117 X.Y\nget 2 0\nget 0 33\n")
       == """
         ok C......D...................D.AD.......A........B....D..C.....D....D..A......A..DA............D.BB.D........C.B..DCC.....
@@ -232,13 +233,6 @@ test "a killed store is served at once, with the changes that its pages lack" wi
 
     expect run_command("recover db").stdout == "Repaired 0 pages.\nFingerprint: c21655a6\n"
   })
-}
-
-// The reply to a `progress` of a room where just these seats have these counts.
-fn counts(by_seat: [(Int, Int)]) -> Text {
-  var all = List.filled(34, 0)
-  for (seat, count) in by_seat { all[seat] = count }
-  "ok{all.map(count => " {count}").join("")}\n"
 }
 
 test "a dashboard sees how far each seat has got" with scenarios {
@@ -266,7 +260,7 @@ test "a dashboard sees how far each seat has got" with scenarios {
 test "a progress counts the same before a recovery as after it" with scenarios {
   sim.set_max_delay(0ms)  // A late read would look like a pause, and idle turns would repair both.
   with_tool(() => {
-    _ = run_command("replay db --rooms 2 --earlier 3000 --requests 0 --kills 0 --leave-killed")
+    _ = run_command("replay db --rooms 2 --earlier 3000 {killed_at_once}")
     others = "18 24 22 25 25 18 26 15 15 16 20 17 16 20 18 18 23 20 15 20 18 24 20 19 22 13 22 14 "
       + "18 15 22 17 20"
     expect served("progress 1\n") == "ok 25 {others}\n"
@@ -311,6 +305,38 @@ test "no reply waits for more input, even if half of the next line has come" wit
   })
 }
 
+test "serve ends at once if a reply can't be written" with scenarios {
+  with_tool(() => {
+    _ = run_command("create db 1")
+    server = start_command("serve db")
+    server.close_output()
+    server.type_text("status\n")
+    expect server.wait_for_exit(1s) == 1 and server.stderr().starts_with("pagestore: ")
+  })
+}
+
+// ---- Damaged and stray files ----
+
+test "recovery names a damaged page, and repairs the others" with scenarios {
+  with_tool(() => {
+    // Room 0 is saved by the recovery after the kill, and then changes again.
+    _ = run_command("replay db {small} --kills 1 --full --leave-killed")
+    var pages = read_file_bytes("db/pages") else panic("there's no page file")
+    pages[9000] ^= 1
+    write_file("db/pages", pages)
+
+    expect run_command("recover db") == CommandResult {
+      exit_code: 1,
+      stdout: "Repaired 1 page.\n",
+      stderr: "pagestore: page 0 is damaged\n"
+        + "pagestore: the recovery is incomplete, with a backlog of 1\n",
+    }
+
+    expect run_command("status db").stdout.starts_with("1 of 6 pages behind")
+    expect run_command("show db 0").exit_code == 1 and run_command("show db 5").exit_code == 0
+  })
+}
+
 test "a damaged page is reported by its turn, and only its own room is unavailable" with scenarios {
   with_tool(() => {
     _ = run_command("replay db {small} --kills 1 --full --leave-killed")
@@ -329,16 +355,6 @@ test "a damaged page is reported by its turn, and only its own room is unavailab
   })
 }
 
-test "serve ends at once if a reply can't be written" with scenarios {
-  with_tool(() => {
-    _ = run_command("create db 1")
-    server = start_command("serve db")
-    server.close_output()
-    server.type_text("status\n")
-    expect server.wait_for_exit(1s) == 1 and server.stderr().starts_with("pagestore: ")
-  })
-}
-
 fn expect_stray_log_refused(lines: [Str]) {
   name = "log-00000000000000030"
   write_file("db/{name}", "thirty bytes of another's log\n")
@@ -348,7 +364,24 @@ fn expect_stray_log_refused(lines: [Str]) {
   }
 }
 
-test "a store is served as db/. until a stray log file turns up" with scenarios {
+test "a stray log file is refused by name, in a store that has released its log" with scenarios {
+  with_tool(() => {
+    expect run_command("create db 3").exit_code == 0
+    expect served("save 0 0 0 A 0 1 0 A 0 2 0 A\nsave 1 0 0 NEW\n") == "ok\nok\n"
+    expect_stray_log_refused(["recover db", "serve db"])
+  })
+}
+
+test "a stray log file is refused by name, in the middle of a killed store's log" with scenarios {
+  with_tool(() => {
+    expect run_command("replay db --rooms 3 --earlier 3 {killed_at_once}").exit_code == 0
+    expect_stray_log_refused(["show db 1"])
+  })
+}
+
+// ---- Paths ----
+
+test "a store is created, served and recovered in a folder that ends in /." with scenarios {
   with_tool(() => {
     expect run_command("create db/. 3") == CommandResult { stdout: "Created a store of 3 rooms.\n" }
     input = "save 0 0 0 A 0 1 0 A 0 2 0 A\nsave 1 0 0 NEW\nget 1 0\nprogress 0\n"
@@ -358,18 +391,14 @@ test "a store is served as db/. until a stray log file turns up" with scenarios 
       == CommandResult { stdout: "0 of 3 pages behind, and 0 bytes of log kept\n" }
     expect run_command("recover db/.")
       == CommandResult { stdout: "Repaired 0 pages.\nFingerprint: dac0b23d\n" }
-    expect_stray_log_refused(["recover db", "serve db"])
+    expect fingerprint(run_command("recover db")) == "dac0b23d\n"
   })
 }
 
-test "a store is replayed as db/. and is refused once a stray log file turns up" with scenarios {
+test "a store is replayed in a folder that ends in /." with scenarios {
   with_tool(() => {
-    plan = "--rooms 3 --earlier 3 --requests 0 --kills 0 --leave-killed"
-    expect run_command("replay db/. {plan}") == CommandResult {
-      stdout: "Saved 3 earlier answers from 3 rooms.\n"
-        + "request  what                                 replayed    wait ms  backlog    log bytes\n",
-    }
-
-    expect_stray_log_refused(["show db 1"])
+    expect run_command("replay db/. --rooms 3 --earlier 3 {killed_at_once}")
+      == CommandResult { stdout: "Saved 3 earlier answers from 3 rooms.\n{replay_heading}" }
+    expect run_command("status db").stdout.ends_with(" 90 bytes of log kept\n")
   })
 }
