@@ -21,6 +21,12 @@ fn fingerprint(result: CommandResult) -> Text {
   rest
 }
 
+// Leaves all four pages behind, with few enough answers to write out.
+fn replay_four_rooms() {
+  expect run_command("replay db --rooms 4 --earlier 25 --seed 7 {killed_at_once}")
+    == CommandResult { stdout: "Saved 25 earlier answers from 4 rooms.\n{replay_heading}" }
+}
+
 // ---- Creating a store ----
 
 test "create makes a store of blank rooms" with scenarios {
@@ -36,7 +42,7 @@ test "create makes a store of blank rooms" with scenarios {
 test "create refuses a bad count, and a folder that's in use" with scenarios {
   with_tool(() => {
     for bad in ["", "0", "-1", "4294967297", "x"] {
-      expect run_command("create db {bad}").exit_code == 2
+      expect run_command("create db {bad}") is CommandResult { exit_code: 2, stdout: "", .. }
     }
 
     expect run_command("create db 3").exit_code == 0
@@ -159,6 +165,21 @@ test "a killed store is repaired a page at a time, or all at once" with scenario
   })
 }
 
+test "show prints a line for each seat, with the answers that the page lacked" with scenarios {
+  with_tool(() => {
+    replay_four_rooms()
+    var rows = List.filled(34, ".".repeat(120))
+    for (seat, question, letter) in [(11, 19, "A"), (31, 105, "B"), (32, 39, "D")] {
+      rows[seat] = "{".".repeat(question)}{letter}".pad_end(120, '.')
+    }
+
+    lines = List.filled_by(34, seat => "seat {seat.zero_pad(2)} {rows[seat]}\n")
+    expect run_command("show db 2") == CommandResult { stdout: lines.join("") }
+    expect run_command("show db 4")
+      == CommandResult { exit_code: 1, stderr: "pagestore: there's no page 4\n" }
+  })
+}
+
 test "an unknown room or store is an error" with scenarios {
   with_killed_store(() => {
     expect run_command("show db 6")
@@ -216,6 +237,16 @@ test "a district saves its own answers, and goes on after requests that are refu
         + "ok\n{row(".....AB.A", "C")}error bad request\n"
 
     expect run_command("recover db").stdout == "Repaired 0 pages.\nFingerprint: 9885af3f\n"
+  })
+}
+
+test "a tab or a lone CR isn't a space, and a later group can clear an earlier one" with scenarios {
+  with_tool(() => {
+    replay_four_rooms()
+    expect fingerprint(run_command("recover db")) == "4c0a1cdb\n"
+    input = "get\t2 0\nsave 2 0 0 A\rB\n   \r\nsave 2 0 119 Q 2 1 0 R 2 0 119 .\n"
+      + "get 2 0\nget 2 1\n   "
+    expect served(input) == "error bad request\n".repeat(2) + "ok\n{row("")}{row("R")}"
   })
 }
 
@@ -352,6 +383,28 @@ test "a damaged page is reported by its turn, and only its own room is unavailab
     expect server.stdout()
       == "error room 0 unavailable\nok\nerror room 0 unavailable\nerror out of range\n{row("Y")}"
     expect run_command("status db").stdout.starts_with("1 of 6 pages behind")
+  })
+}
+
+test "a damaged checkpoint is refused" with scenarios {
+  with_tool(() => {
+    replay_four_rooms()
+    write_file("db/checkpoint", "not what was saved\n")
+    expect run_command("status db")
+      == CommandResult { exit_code: 1, stderr: "pagestore: the checkpoint is damaged\n" }
+  })
+}
+
+test "a file whose name only resembles a log file's is ignored" with scenarios {
+  with_tool(() => {
+    replay_four_rooms()
+    expect run_command("show db 2").exit_code == 0
+    write_file("db/log-5", "not a log file\n")
+    write_file("db/log-00000000000000000.bak", "nor this\n")
+    expect run_command("status db")
+      == CommandResult { stdout: "3 of 4 pages behind, and 750 bytes of log kept\n" }
+    expect run_command("recover db")
+      == CommandResult { stdout: "Repaired 3 pages.\nFingerprint: 4c0a1cdb\n" }
   })
 }
 
