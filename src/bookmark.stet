@@ -1,8 +1,8 @@
 // The file that says where the log ends. Without it, a log that has lost its last segment would
 // look like a shorter one, and one that has been released would look as if it had never been.
 import bytes { Bytes }
-import crc
 import io
+import ./checksum
 import ./damage { Damaged }
 
 // It's saved after a segment is created and before the last one is removed, so a crash can leave a
@@ -19,15 +19,12 @@ pub fn save(folder: Path, salt: u32, bookmark: Bookmark) {
   claim before io.save(path) { path == path_in(folder) }
   claim if succeeds { io.save(durable: true) returned _ }
 
-  var stored = bytes.encode(bookmark)
-  stored.put_le32(crc.crc32c(salt, stored))
-  io.save(path_in(folder), stored)
+  io.save(path_in(folder), checksum.append(bytes.encode(bookmark), salt))
 }
 
 // Another store's bookmark fails the checksum, since it has another salt.
 pub fn load(folder: Path, salt: u32) -> Bookmark {
   stored = io.read(path_in(folder))
-  body = stored.slice(0, stored.size - 4) else fail Damaged.bookmark
-  if stored.load_le32(body.size) != crc.crc32c(salt, body) { fail Damaged.bookmark }
+  body = checksum.verified_body(stored, salt) else fail Damaged.bookmark
   bytes.try_decode<Bookmark>(body) else fail Damaged.bookmark
 }

@@ -1,7 +1,7 @@
 // The file that says which copy of each page is safe, and where a restart begins its scan.
 import bytes { Bytes }
-import crc
 import io
+import ./checksum
 import ./damage { Damaged }
 import ./page_file { PageCopy }
 import ./wal { Extent }
@@ -11,6 +11,9 @@ pub data Checkpoint { salt: u32, log: Extent, copies: List<PageCopy> }
 
 Checkpoint is Bytes { is_saved = true }
 
+// It can't be the salt, since a restart learns that from this file.
+const checksum_seed: u32 = 0
+
 pub fn path_in(folder: Path) -> Path { "{folder}/checkpoint" }
 
 // Replaces the old checkpoint all at once, and durably.
@@ -19,14 +22,11 @@ pub fn save(folder: Path, checkpoint: Checkpoint) {
   claim before io.save(path) { path == path_in(folder) }
   claim if succeeds { io.save(durable: true) returned _ }
 
-  var stored = bytes.encode(checkpoint)
-  stored.put_le32(crc.crc32c(0, stored))
-  io.save(path_in(folder), stored)
+  io.save(path_in(folder), checksum.append(bytes.encode(checkpoint), checksum_seed))
 }
 
 pub fn load(folder: Path) -> Checkpoint {
   stored = io.read(path_in(folder))
-  body = stored.slice(0, stored.size - 4) else fail Damaged.checkpoint
-  if stored.load_le32(body.size) != crc.crc32c(0, body) { fail Damaged.checkpoint }
+  body = checksum.verified_body(stored, checksum_seed) else fail Damaged.checkpoint
   bytes.try_decode<Checkpoint>(body) else fail Damaged.checkpoint
 }
