@@ -1,10 +1,10 @@
 // The commands that do one job on a store, and then end.
 import crc
 import io
+import ./answer_sheet
 import ./page { PageNumber }
 import ./page_file { PageCount }
 import ./store { Refusal, Store }
-import ./traffic
 
 // A line goes out at once, so that after a real kill a replay's output says what was acknowledged.
 // Unlike `Console.print`, this fails if it can't be written.
@@ -25,7 +25,7 @@ pub fn status_line(db: Store) -> Text {
 pub fn show(folder: Path, room: PageNumber) {
   var db = store.open(folder)
   was_behind = db.missing_changes(room) > 0
-  io.write_stdout(traffic.draw_sheet(db.read(room).body))
+  io.write_stdout(answer_sheet.draw(db.read(room).body))
   if was_behind { db.close() }
 }
 

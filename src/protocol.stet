@@ -1,6 +1,6 @@
 // What a sender can ask of `serve`, and how a line of its input says so.
+import ./answer_sheet { Seat, questions, seats }
 import ./page { Change, PageNumber }
-import ./traffic { Seat, questions, seats }
 
 // This doesn't count the line's ending.
 pub const max_line_bytes = 65_536
@@ -89,7 +89,7 @@ fn parse_save(words: [[u8]], rooms: Size) -> Request? {
     if question + group[3].size > questions { return none }
 
     bytes = group[3].map(letter => if letter == '.' { u8(0) } else { letter })
-    changes.push(Change { page: room, offset: seat * questions + question, bytes })
+    changes.push(Change { page: room, offset: answer_sheet.offset_of(seat, question), bytes })
   }
 
   :save(changes)

@@ -1,7 +1,7 @@
 // What each request gets, and what it changes, given the sheets that could be read.
+import ./answer_sheet { Seat, seats }
 import ./page { Change, Page, PageNumber }
 import ./protocol { Mistake, Request }
-import ./traffic { Seat, questions, seats }
 
 pub type Reply =
   | saved
@@ -99,7 +99,7 @@ pub fn work_out(requests: [Request], sheets: Sheets) -> Outcome {
       }
       :get(room, seat) => {
         sheet = with_changes(sheets[room], changes)
-        :row(sheet.body[seat * questions..][..questions])
+        :row(answer_sheet.row(sheet.body, seat))
       }
       :progress(room) => :counts(count_letters(with_changes(sheets[room], changes)))
       :status => :status
@@ -125,6 +125,6 @@ fn with_changes(take sheet: Page, changes: [Change]) -> Page {
 // Has a count for each seat.
 fn count_letters(sheet: Page) -> List<Size> {
   List.filled_by(seats, seat => {
-    sheet.body[seat * questions..][..questions].count(answer => answer.is_letter())
+    answer_sheet.row(sheet.body, seat).count(answer => answer.is_letter())
   })
 }

@@ -1,12 +1,12 @@
 // Answers the requests on standard input, with a line for each on standard output.
 import io
+import ./answer_sheet
 import ./commands
 import ./inbox { Inbox }
 import ./page { PageNumber }
 import ./protocol { Request }
 import ./replies { Reply, Sheets }
 import ./store { Store, Turn, Unavailable }
-import ./traffic
 
 // This only matters while the input doesn't pause.
 const requests_per_turn = 100
@@ -150,7 +150,7 @@ fn send(db: Store, sending: [Reply]) {
 fn line_for(db: Store, reply: Reply) -> Text {
   match reply {
     :saved => "ok"
-    :row(answers) => "ok {traffic.draw_row(answers)}"
+    :row(answers) => "ok {answer_sheet.draw_row(answers)}"
     :counts(counts) => "ok {counts.map(count => "{count}").join(" ")}"
     :status => "ok {commands.status_line(db)}"
     :mistaken(mistake) => "error {mistake.message}"

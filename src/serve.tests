@@ -1,5 +1,6 @@
 import sim
 import system { FakeDisk, FakeStdin, FakeStdout }
+import ./answer_sheet
 import ./damage { Damaged }
 import ./page { Change }
 import ./page_file { PageCount }
@@ -151,7 +152,7 @@ test "a page that fails only when the commit reads it again refuses just its own
   Disk.failing_calls = [2 * 5]
   answer(edit db, lines.filter_map(line => protocol.parse(line, 3)))
   expect Stdout.out.utf8_lossy() == "ok\nerror room 1 unavailable\n{row("AB")}\nok\n"
-  expect List.filled_by(3, room => traffic.draw_row(db.read(room).body[..3]))
+  expect List.filled_by(3, room => answer_sheet.draw_row(db.read(room).body[..3]))
     == ["ABC", "AB.", "DB."]
 }
 

@@ -1,14 +1,8 @@
-// Made-up traffic from a week of testing. Each classroom has one page, which is its answer sheet: a
-// row for each seat, with a letter or a zero for each question.
+// Made-up traffic from a week of testing. Only the replay uses it.
 import random
+import ./answer_sheet { Question, Seat, questions, seats }
 import ./page { Change, PageNumber }
 import ./page_file { PageCount }
-
-pub const seats = 34
-pub const questions = page.body_size / seats
-
-pub type Seat = Int where 0 <= it < seats
-type Question = Int where 0 <= it < questions
 
 pub data Answer { room: PageNumber, seat: Seat, question: Question, letter: u8 }
 
@@ -16,7 +10,7 @@ pub data Answer { room: PageNumber, seat: Seat, question: Question, letter: u8 }
 pub type Request = save(Answer) | review(PageNumber)
 
 pub fn Answer.change(self) -> Change {
-  Change { page: @room, offset: @seat * questions + @question, bytes: [@letter] }
+  Change { page: @room, offset: answer_sheet.offset_of(@seat, @question), bytes: [@letter] }
 }
 
 pub fn Request.room(self) -> PageNumber {
@@ -32,26 +26,6 @@ pub fn Request.describe(self) -> Text {
       "room {room} seat {seat} question {question}: {Char(letter)}"
     :review(room) => "room {room} review"
   }
-}
-
-// Has a line for each seat.
-pub fn draw_sheet(sheet: [u8; page.body_size]) -> Text {
-  var drawn = ""
-  for seat in 0..seats {
-    drawn.add("seat {seat.zero_pad(2)} {draw_row(sheet[seat * questions..][..questions])}\n")
-  }
-
-  drawn
-}
-
-// Has a dot for each question that the seat hasn't answered.
-pub fn draw_row(answers: [u8]) -> Text {
-  var drawn = ""
-  for letter in answers {
-    drawn.push_char(if letter == 0 { '.' } else if letter.is_letter() { Char(letter) } else { '?' })
-  }
-
-  drawn
 }
 
 pub type Traffic { rng: random.Rng, rooms: PageCount }
@@ -88,6 +62,7 @@ pub fn Acknowledged.add(edit self, answer: Answer) {
   @by_room.get_or_insert(answer.room, []).push(answer)
 }
 
+// This works out its own offsets, so that it can catch a mistake in those of the changes.
 pub fn Acknowledged.sheet(self, room: PageNumber) -> [u8; page.body_size] {
   var sheet = [u8(0); page.body_size]
   if @by_room.get(room) is some(answers) {
