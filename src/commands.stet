@@ -1,26 +1,17 @@
 // The commands that do one job on a store, and then end.
-import crc
 import io
 import ./answer_sheet
+import ./output { print }
 import ./page { PageNumber }
 import ./page_file { PageCount }
-import ./store { Refusal, Store }
-
-// A line goes out at once, so that after a real kill a replay's output says what was acknowledged.
-// Unlike `Console.print`, this fails if it can't be written.
-pub fn print(line: Str) { io.write_stdout("{line}\n") }
+import ./store { Refusal }
 
 pub fn create(folder: Path, rooms: PageCount) {
   store.create(folder, rooms)
   print("Created a store of {rooms.with_noun("room", "rooms")}.")
 }
 
-pub fn status(folder: Path) { print(status_line(store.open(folder))) }
-
-pub fn status_line(db: Store) -> Text {
-  behind = "{db.backlog().with_commas()} of {db.page_count().with_noun("page", "pages")} behind"
-  "{behind}, and {db.log_bytes().with_commas()} bytes of log kept"
-}
+pub fn status(folder: Path) { print(output.status_line(store.open(folder))) }
 
 pub fn show(folder: Path, room: PageNumber) {
   var db = store.open(folder)
@@ -61,12 +52,5 @@ pub fn recover(folder: Path) {
   // This comes first, since the folder could be replaced while a line waits for its reader.
   var reopened = store.open(folder)
   print(report)
-  print("Fingerprint: {fingerprint(edit reopened)}")
-}
-
-// A checksum of every page's contents, for telling whether two stores hold the same answers.
-pub fn fingerprint(edit db: Store) -> Text {
-  var sum: u32 = 0
-  for number in 0..db.page_count() { sum = crc.crc32c(sum, db.read(number).body) }
-  sum.hex(8)
+  print("Fingerprint: {output.fingerprint(edit reopened)}")
 }

@@ -2,6 +2,7 @@ import cli
 import io
 import ./checkpoint
 import ./commands
+import ./output
 import ./page { PageNumber }
 import ./page_file { PageCount }
 import ./replay
@@ -51,7 +52,7 @@ fn path_of(folder: cli.File) -> Path {
 fn run() {
   command = cli.read<Command>("pagestore", prints_help: false) catch e {
     if e.reason != :help { fail e }
-    for line in e.help { commands.print("{line}") }
+    for line in e.help { output.print("{line}") }
     return
   }
 

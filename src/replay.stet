@@ -1,6 +1,6 @@
 // Replays traffic against a new store, kills it along the way, and prints what each request met.
 import cli
-import ./commands { print }
+import ./output { print }
 import ./page { Change, Page, PageNumber }
 import ./page_file { PageCount }
 import ./store { Store }
@@ -164,7 +164,7 @@ fn Replay.check_every_sheet(self, edit db: Store) {
 
   for room in 0..@plan.rooms { @check(db.read(room)) }
   print("Every room holds just the answers that were acknowledged.")
-  print("Fingerprint: {commands.fingerprint(edit db)}")
+  print("Fingerprint: {output.fingerprint(edit db)}")
 }
 
 fn Replay.print_waits(self) {

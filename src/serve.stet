@@ -1,8 +1,8 @@
 // Answers the requests on standard input, with a line for each on standard output.
 import io
 import ./answer_sheet
-import ./commands
 import ./inbox { Inbox }
+import ./output
 import ./page { PageNumber }
 import ./protocol { Request }
 import ./replies { Reply, Sheets }
@@ -152,7 +152,7 @@ fn line_for(db: Store, reply: Reply) -> Text {
     :saved => "ok"
     :row(answers) => "ok {answer_sheet.draw_row(answers)}"
     :counts(counts) => "ok {counts.map(count => "{count}").join(" ")}"
-    :status => "ok {commands.status_line(db)}"
+    :status => "ok {output.status_line(db)}"
     :mistaken(mistake) => "error {mistake.message}"
     :unavailable(room) => "error room {room} unavailable"
   }
