@@ -9,7 +9,7 @@ pub type Damaged =
   | foreign_pages
   | overwritten_pages
   | linked_pages
-  | foreign_log(name: Text)
+  | unrecognized_log(name: Text)  // another store's, or this one's with no intact record left
 
 pub Damaged is Shown {
   fn text(self) -> LogLine {
@@ -21,7 +21,7 @@ pub Damaged is Shown {
       :foreign_pages => "the pages and the checkpoint aren't marked as the same store's"
       :overwritten_pages => "the pages were overwritten while in use, and lack this store's label"
       :linked_pages => "the pages file has another hard link, so another store may be using it"
-      :foreign_log(name) => "{name} is another store's log file, or is damaged"
+      :unrecognized_log(name) => "{name} is another store's log file, or is damaged"
       :bookmark => "the log's bookmark is damaged, or is another store's"
     }
   }

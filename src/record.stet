@@ -172,12 +172,20 @@ pub fn is_first_in_commit(bytes: [u8], position: Size) -> Bool { bytes.le64(4) =
 // `bytes` begins with a commit that isn't whole. A commit is only written once the one before it is
 // safe, so a record of a later one shows that this is damage, and not a write that was cut off.
 pub fn has_later_commit(bytes: [u8], salt: u32, position: Size) -> Bool {
-  has_record_since(position + 1, bytes, salt, position)
+  has_record_since(bytes, salt, position, earliest: position + 1)
 }
 
-// `bytes` was found at this position. Somewhere it has a record that this store wrote just there,
-// for a commit that began at or after `earliest`.
-pub fn has_record_since(earliest: Int, bytes: [u8], salt: u32, position: Size) -> Bool {
+// Somewhere in a log file that's named for `start`, there's a record that this store wrote. The
+// checksum alone can't show that, since another store's file passes it under a name that cancels
+// the difference between the salts. But no commit spans two files, so one that began before `start`
+// gives such a file away.
+pub fn has_own_record(file: [u8], salt: u32, start: Size) -> Bool {
+  has_record_since(file, salt, start, earliest: start)
+}
+
+// `bytes` was found at this position. Somewhere it has a record whose checksum is right for its
+// place, from a commit that began at or after `earliest`.
+fn has_record_since(bytes: [u8], salt: u32, position: Size, earliest: Int) -> Bool {
   for at in 0..bytes.size {
     here = Size.of(position + at) else return false
     if read_header(bytes[at..], salt, here) is some(header) and header.commit >= earliest {

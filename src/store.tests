@@ -181,7 +181,7 @@ test "another store's log is refused" {
   killed_store()
   create("other", 4)
   io.copy_file("db/log-00000000000000000", "other/log-00000000000000000")
-  expect open("other") fails Damaged.foreign_log("log-00000000000000000")
+  expect open("other") fails Damaged.unrecognized_log("log-00000000000000000")
 }
 
 test "the loss of the log's end is noticed, once a checkpoint has seen it" {

@@ -42,8 +42,8 @@ fn is_own_segment(folder: Path, salt: u32, start: Size) -> Bool {
   path = segment_path(folder, start)
   var sample = [u8(0); sample_size]
   size = io.open(path).read_at(0, edit sample)
-  record.has_record_since(start, sample[..size], salt, start)
-    or record.has_record_since(start, io.read(path), salt, start)
+  record.has_own_record(sample[..size], salt, start)
+    or record.has_own_record(io.read(path), salt, start)
 }
 
 // Returns where each segment starts. A file's name alone ends the segment before it, so each has to
@@ -56,8 +56,8 @@ fn find_segments(folder: Path, salt: u32) -> List<Size> {
   var starts = List<Size>()
   for name in io.list_names(folder) {
     number = number_in_name(name) else continue
-    start = Size.of(number) else fail Damaged.foreign_log(name)
-    if not is_own_segment(folder, salt, start) { fail Damaged.foreign_log(name) }
+    start = Size.of(number) else fail Damaged.unrecognized_log(name)
+    if not is_own_segment(folder, salt, start) { fail Damaged.unrecognized_log(name) }
     starts.push(start)
   }
 

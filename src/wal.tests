@@ -181,7 +181,7 @@ test "another store's segment is refused, even under a number that makes its che
   create(".", 1)
   Fs.files[segment(3)] = record.encode_commit([numbered(1)], 2, 0)
   expect record.decode(Fs.files[segment(3)], 1, 3) is not none
-  expect reopen() fails Damaged.foreign_log(_)
+  expect reopen() fails Damaged.unrecognized_log(_)
 }
 
 test "a missing segment is refused" {
@@ -206,7 +206,7 @@ test "a last segment that's cut is refused, unless it keeps a commit and what a 
     io.copy_file("bookmark", "copy/bookmark")
     io.save("copy/{segment(0)}", whole[..size])
     if size < commit_size {
-      expect open("copy", 1, known, 1000, _ => {}) fails Damaged.foreign_log(_)
+      expect open("copy", 1, known, 1000, _ => {}) fails Damaged.unrecognized_log(_)
     } else if size < known.end {
       expect open("copy", 1, known, 1000, _ => {}) fails Damaged.log(_)
     } else {
