@@ -3,6 +3,7 @@
 import io
 import ./bookmark
 import ./damage { Damaged }
+import ./log_scan { Scan }
 import ./record { Place, Record, Summary }
 
 const max_open_segments = 64
@@ -68,9 +69,8 @@ fn find_segments(folder: Path, salt: u32) -> List<Size> {
 pub fn create(folder: Path, salt: u32) { bookmark.save(folder, salt, :all_released(0)) }
 
 // Scans the log from `known.start`, and passes each record of each whole commit to `found`, in
-// order. `known` is the part that a checkpoint saw, so it has to be there. So does the segment
-// that the bookmark names. Whatever follows the last whole commit is dropped, with a line on
-// standard error, since it may be damage and not a write that was cut off.
+// order. `known` is the part that a checkpoint saw, so it has to be there. Whatever follows the
+// last whole commit is dropped.
 pub fn open(
   folder: Path,
   salt: u32,
@@ -80,63 +80,34 @@ pub fn open(
 ) -> Wal {
   marked = bookmark.load(folder, salt)
   starts = find_segments(folder, salt)
-  match marked {
-    :last_segment(start) => if not starts.has(start) { fail Damaged.log(start) }
-    :all_released(end) => if known.start < end { fail Damaged.older_checkpoint }
-  }
-
-  var position = known.start, last_commit = List<u8>(), summaries = List<Summary>()
-  var dropped = 0
+  var scan = Scan(salt, known, marked, starts)
   for index, start in starts {
     next = starts.get(index + 1)
-    if next is some(limit) and limit <= position { continue }
-    if start > position { fail Damaged.log(position) }
-
-    var bytes = io.read(segment_path(folder, start))
-
-    // The scan may start partway through this one, and would find no fault with a stand-in for it.
-    if marked == :last_segment(start) {
-      if record.decode(bytes, salt, start) is none { fail Damaged.log(start) }
-      if start + bytes.size < position { fail Damaged.log(start + bytes.size) }
-    }
-
-    if next is some(limit) { bytes.truncate(limit - start) }
-    while bytes.slice(position - start, bytes.size) is some(rest) {
-      size = record.scan_commit(rest, salt, position, edit summaries) else {
-        if position == start or record.has_later_commit(rest, salt, position) {
-          fail Damaged.log(position)
-        }
-
-        break
-      }
-
-      // A released segment that has come back may have the end of a torn commit just here.
-      if position >= known.end and not record.is_first_in_commit(rest, position) { break }
-
-      for summary in summaries { found(summary) }
-      last_commit.clear()
-      last_commit.extend(rest[..size])
-      position += size
-    }
-
-    is_released = marked is :all_released(end) and start < end
-    dropped = if is_released { 0 } else { start + bytes.size - position }
+    if next is some(limit) and limit <= scan.position { continue }
+    if start > scan.position { fail Damaged.log(scan.position) }
+    scan.take_segment(io.read(segment_path(folder, start)), start, next, found)
   }
 
-  if position < known.end { fail Damaged.log(position) }
+  end = scan.position
+  if end < known.end { fail Damaged.log(end) }
 
   // This comes before the log is rewritten, since no later restart would see these bytes.
-  if dropped > 0 {
-    unit = if dropped == 1 { "byte" } else { "bytes" }
-    io.print_error("pagestore: dropped {dropped} {unit} at the log's end")
-  }
-
-  var wal = Wal { folder, salt, segment_bytes, starts, end: position }
+  if scan.dropped > 0 { warn_of_dropped(scan.dropped) }
 
   // The last commit may never have been synced. If its sync failed, it reads back but no later sync
   // will save it, so it's written again before anybody can see it.
-  if position > known.end { wal.start_segment(position - last_commit.size, last_commit) }
+  var wal = Wal { folder, salt, segment_bytes, starts, end }
+  if end > known.end {
+    wal.start_segment(end - scan.last_commit.size, scan.last_commit)
+  }
+
   wal
+}
+
+// The bytes may be damage, and not a write that was cut off.
+fn warn_of_dropped(count: Int) {
+  unit = if count == 1 { "byte" } else { "bytes" }
+  io.print_error("pagestore: dropped {count} {unit} at the log's end")
 }
 
 fn Wal.start_segment(edit self, start: Size, commit: [u8]) {
