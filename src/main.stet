@@ -14,7 +14,7 @@ import ./wal
 claim never uses files except [
   store.create,
   store.open,
-  store.Store.check_location,
+  store.Store.stop_if_moved,
   store.Store.peek,
   store.Store.read,
   store.Store.commit,

@@ -3,7 +3,6 @@
 import file_details
 import io
 import ./damage { Damaged }
-import ./location
 import ./page { Page, PageNumber, stored_size }
 
 pub type PageCount = Int where 1 <= it <= 1 << 32
@@ -20,7 +19,7 @@ pub data PageCopy { version: Size = 0, slot: Slot = :first }
 // checkpoint after a restart could hold up requests while most of the file was written out.
 const max_unsynced_writes = 1024
 
-pub type PageFile { file: io.File, salt: u32, unsynced_writes: Size = 0 }
+pub type PageFile { pub readonly file: io.File, salt: u32, unsynced_writes: Size = 0 }
 
 pub const label_size = stored_size
 
@@ -62,8 +61,6 @@ pub fn open(folder: Path, salt: u32) -> PageFile {
   if stored[..size] != label(salt) { fail Damaged.foreign_pages }
   PageFile { file, salt }
 }
-
-pub fn PageFile.check_location(self, folder: Path) { location.check(@file, path_in(folder)) }
 
 // Another store's file may have been copied into this one, and its pages would pass for ours.
 pub fn PageFile.check_label(self) {

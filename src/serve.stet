@@ -58,7 +58,7 @@ fn answer_batch(edit db: Store, batch: [Request]) {
   if batch.is_empty() { return }
 
   // Reading a page that isn't behind wouldn't notice, and a check for each would double its cost.
-  db.check_location()
+  db.stop_if_moved()
 
   last_save = batch.find_last_where(request => request is :save(_))
   var done = 0

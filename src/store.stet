@@ -54,8 +54,7 @@ pub Unavailable is Shown {
 
 data Work { log_bytes: Int = 0, repairs: Int = 0 }
 
-// `is_stopped` is set while the files are being changed, and stays set if that fails, since it's
-// then unknown what they hold. Only a restart can find out.
+// A store stops once it no longer knows what its files hold. Only a restart can find out.
 pub type Store {
   folder: Path,
   tuning: Tuning,
@@ -237,22 +236,32 @@ pub fn Store.missing_changes(self, number: PageNumber) -> Size {
 
 pub fn Store.log_bytes(self) -> Int { @wal.kept_bytes() }
 
+fn Store.refuse_if_stopped(self) {
+  if @is_stopped { fail Refusal.stopped }
+}
+
+// Nothing undoes this.
+fn Store.stop(edit self) { @is_stopped = true }
+
+// This is for work whose failure leaves it unknown what the files hold.
+fn Store.stop_on_failure<E>(edit self, work: fn(edit Store) fails E) {
+  work(edit self) catch e {
+    @stop()
+    fail e
+  }
+}
+
 // The log and the checkpoint are reached by the folder's name. So this stops the store unless that
 // still leads to the folder that it has locked, with the page file that it has open.
-pub fn Store.check_location(edit self) {
+pub fn Store.stop_if_moved(edit self) {
   claim fails == @is_stopped
   claim identical(@table, old @table) and @since_checkpoint == old @since_checkpoint
 
-  if @is_stopped { fail Refusal.stopped }
-
-  @is_stopped = true
-  @check_names()
-  @is_stopped = false
-}
-
-fn Store.check_names(self) {
-  location.check(@lock.file, @folder)
-  @pages.check_location(@folder)
+  @refuse_if_stopped()
+  @stop_on_failure((edit store) => {
+    location.check(store.lock.file, store.folder)
+    location.check(store.pages.file, page_file.path_in(store.folder))
+  })
 }
 
 // Returns the page with every committed change in it. If it's behind, the changes that it lacks are
@@ -281,18 +290,18 @@ pub fn Store.peek(edit self, number: PageNumber) -> Page {
   // copy that no checkpoint has saved.
   claim @is_stopped
     == (old @is_stopped
-      or Store.check_location failed _
+      or Store.stop_if_moved failed _
       or PageFile.read failed Damaged.overwritten_pages
       or any PageFile.read(_, asked, wanted) failed _ { wanted != @table.entries[asked].saved })
 
-  if @is_stopped { fail Refusal.stopped }
+  @refuse_if_stopped()
   if number >= @page_count() { fail Refusal.no_such_page(number) }
-  if @table.entries[number].is_behind() { @check_location() }
+  if @table.entries[number].is_behind() { @stop_if_moved() }
 
   Entry { saved, newest, .. } = @table.entries[number]
   var contents = @pages.read(number, newest) catch e {
     // A restart can rebuild an unsaved copy, unless a checkpoint releases its records first.
-    if newest != saved or e is Damaged.overwritten_pages { @is_stopped = true }
+    if newest != saved or e is Damaged.overwritten_pages { @stop() }
     fail e
   }
 
@@ -352,9 +361,7 @@ pub fn Store.read(edit self, number: PageNumber) -> Page {
 
   contents = @peek(number)
   if @table.entries[number].is_behind() {
-    @is_stopped = true
-    @write(contents)
-    @is_stopped = false
+    @stop_on_failure((edit store) => store.write(contents))
     @since_checkpoint.repairs += 1
   }
 
@@ -450,33 +457,40 @@ pub fn Store.commit(edit self, changes: [Change]) {
   claim keeps_other_pages(old @table, @table, changes)
   claim if changes.is_empty() { changed_no_file() and @table.backlog == old @table.backlog }
 
-  if @is_stopped { fail Refusal.stopped }
+  @refuse_if_stopped()
   if changes.is_empty() { return }
 
   (touched, records) = @prepare(changes)
-  @check_location()
-  @is_stopped = true
+  @stop_if_moved()
+  @stop_on_failure((edit store) => {
+    store.log(records)
+    store.write_all(touched)
+  })
+}
+
+fn Store.log(edit self, records: [Record]) {
   start = @wal.end
   @wal.append(records)
   @since_checkpoint.log_bytes += @wal.end - start
+}
 
-  spec before = @table
-  for _, contents in touched {
-    invariant no_change_failed()
-    invariant keeps_other_pages(old @table, @table, changes)
-    invariant every other in 0..before.entries.size {
-      @table.entries[other].committed()
-        == if touched.has(other) and not _rest.has(other) {
-          touched[other].version
-        } else {
-          before.entries[other].committed()
-        }
-    }
-
-    @write(contents)
+fn Store.write_all(edit self, touched: Map<PageNumber, Page>) {
+  proved require every number, contents in touched {
+    contents.number == number and number < @table.entries.size
   }
 
-  @is_stopped = false
+  claim @table.entries.size == old @table.entries.size
+  claim every other in 0..@table.entries.size {
+    touched.has(other) or @table.entries[other] == (old @table.entries)[other]
+  }
+
+  claim if succeeds {
+    every number, contents in touched { @table.entries[number].committed() == contents.version }
+  }
+
+  claim if succeeds { no_change_failed() }
+
+  for _, contents in touched { @write(contents) }
 }
 
 // Repairs the pages that a commit needs, and returns them as it will leave them, with its records.
@@ -568,7 +582,7 @@ pub fn Store.idle_turn(edit self) -> Turn {
 
   claim PageFile.read.calls.size <= 1
 
-  if @is_stopped { fail Refusal.stopped }
+  @refuse_if_stopped()
 
   Work { log_bytes, repairs } = @since_checkpoint
   if log_bytes < @tuning.checkpoint_bytes and repairs < @repairs_per_checkpoint() {
@@ -626,20 +640,23 @@ pub fn Store.checkpoint(edit self) {
     any checkpoint.save(_, saved) returned _ { saved.log.start == position }
   }
 
-  @check_location()
+  @refuse_if_stopped()
+  @stop_if_moved()
 
   log = Extent { start: @table.oldest_missing(@wal.end), end: @wal.end }
-  @is_stopped = true
-  @pages.sync()
+  @stop_on_failure((edit store) => {
+    store.pages.sync()
 
-  // The sync may have taken a long time. If these aren't its pages, it needs all of its log.
-  @check_names()
-  @pages.check_label()
+    // The sync may have taken a long time. If these aren't its pages, it needs all of its log.
+    store.stop_if_moved()
+    store.pages.check_label()
 
-  checkpoint.save(@folder, Checkpoint { salt: @wal.salt, log, copies: @table.newest_copies() })
-  @table.note_saved()
-  @wal.release_before(log.start)
-  @is_stopped = false
+    copies = store.table.newest_copies()
+    checkpoint.save(store.folder, Checkpoint { salt: store.wal.salt, log, copies })
+    store.table.note_saved()
+    store.wal.release_before(log.start)
+  })
+
   @since_checkpoint = Work {}
 }
 
@@ -665,6 +682,6 @@ pub fn Store.close(take self) {
 
 // Drops the store as a kill would, but fails if opening its folder again would find another.
 pub fn Store.abandon(take self) {
-  @check_location()
+  @stop_if_moved()
   @pages.check_label()
 }
