@@ -204,6 +204,7 @@ fn Store.stop_on_failure<E>(edit self, work: fn(edit Store) fails E) {
 // still leads to the folder that it has locked, with the page file that it has open.
 pub fn Store.stop_if_moved(edit self) {
   claim fails == @is_stopped
+  claim if succeeds { has_checked_location(old @folder) }
   claim identical(@table, old @table) and @since_checkpoint == old @since_checkpoint
 
   @refuse_if_stopped()

@@ -62,7 +62,9 @@ pub fn Store.commit(edit self, changes: [Change]) {
   (touched, records) = @prepare(changes)
   @stop_if_moved()
   @stop_on_failure((edit store) => {
-    store.log(records)
+    start = store.wal.end
+    store.wal.append(records)
+    store.since_checkpoint.log_bytes += store.wal.end - start
     store.write_all(touched)
   })
 }
@@ -77,6 +79,7 @@ fn Store.prepare(edit self, changes: [Change]) -> (Map<PageNumber, Page>, List<R
 
   claim @is_stopped or no_change_failed()
   claim if succeeds { @is_stopped == old @is_stopped }
+  claim if succeeds and changes.size > 0 { PageFile.check_label returned _ }
   claim if succeeds { are_changed(result.0, old @table, changes) }
   claim if succeeds { result.1.map(each => each.change) == changes }
   claim if succeeds {
@@ -100,12 +103,6 @@ fn Store.prepare(edit self, changes: [Change]) -> (Map<PageNumber, Page>, List<R
   }
 
   (touched, records)
-}
-
-fn Store.log(edit self, records: [Record]) {
-  start = @wal.end
-  @wal.append(records)
-  @since_checkpoint.log_bytes += @wal.end - start
 }
 
 fn Store.write_all(edit self, touched: Map<PageNumber, Page>) {
