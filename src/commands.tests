@@ -1,20 +1,10 @@
 import system { FakeDisk, FakeStdout }
-import ./page { Change }
+import ./fixtures { killed_store }
 
 with Fs, Disk, FileInfo, FileControl = FakeDisk.new(), Stdout, Console = FakeStdout.new()
 
-// Leaves each of four pages with a saved copy, and one change behind it.
-fn killed_store() {
-  store.create("db", 4)
-  var db = store.open("db")
-  changes = List.filled_by(4, number => Change { page: number, offset: 0, bytes: [1] })
-  db.commit(changes)
-  db.checkpoint()
-  db.commit(changes)
-}
-
 test "recovery repairs the other pages, if the disk can't read the first" {
-  killed_store()
+  killed_store(4)
   Disk.read_at.answer_next(:failed(:other))
   expect recover("db") fails Unrepaired { pages: 1 }
   expect store.open("db").backlog() == 1
@@ -30,7 +20,7 @@ test "whichever reads of pages or records fail, recovery saves every other page'
   var runs_checked = 0
   for delay in 0..1000 {
     io.remove_tree("db")
-    killed_store()
+    killed_store(4)
     failed_before = failed_reads()
     Disk.failing_calls = [delay] + List.filled(faults - 1, calls_between)
     recover("db") catch _ {}
@@ -48,7 +38,7 @@ test "whichever reads of pages or records fail, recovery saves every other page'
 }
 
 test "recovery ends at a failed write" {
-  killed_store()
+  killed_store(4)
   store.open("db").close()  // The next restart writes nothing.
   Disk.write_at.answer_next(:failed(:full))
   expect recover("db") fails Refusal.stopped

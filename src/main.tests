@@ -4,6 +4,7 @@ import server/scenarios {
   start_command, wait, write_file,
 }
 import sim
+import ./fixtures { byte_in_page, counts, row }
 
 fn with_tool(scene: fn()) { scenarios.run(main, autostart: false, scene) }
 
@@ -202,16 +203,6 @@ test "two commands at once take turns, or one is refused" with scenarios {
 
 // ---- Serving ----
 
-// The reply to a `get` of a seat whose answers begin and end like this.
-fn row(start: Str, end: Str = "") -> Text { "ok {start.pad_end(120 - end.size, '.')}{end}\n" }
-
-// The reply to a `progress` of a room where just these seats have these counts.
-fn counts(by_seat: [(Int, Int)]) -> Text {
-  var all = List.filled(34, 0)
-  for (seat, count) in by_seat { all[seat] = count }
-  "ok{all.map(count => " {count}").join("")}\n"
-}
-
 fn served(input: Str) -> Text {
   result = run_command("serve db", input)
   expect result.exit_code == 0 and result.stderr == ""
@@ -226,7 +217,7 @@ test "a district saves its own answers, and goes on after requests that are refu
       + "save 2 33 118 CD 1 07 5 AAAA 1 7 6 B.\nget 2 33\nget 1 7\n"
     expect served(morning)
       == "ok 0 of 3 pages behind, and 0 bytes of log kept\n"
-        + "{row("")}ok\n{row("ABCD")}ok\n{row("A.ZD")}ok\n{row("", "CD")}{row(".....AB.A")}"
+        + "{row("")}\nok\n{row("ABCD")}\nok\n{row("A.ZD")}\nok\n{row("", "CD")}\n{row(".....AB.A")}\n"
 
     afternoon = "save 1 7 0 D 3 0 0 A\nsave 1 7 119 AB\nget 0 34\nget 99999999999999999999999 0\n"
       + "save 9 0 0 A 1 7 0 a\nsave 1 7 0 D 1 7\nsave\nget -1 0\nGET 1 7\nstatus now\n"
@@ -234,7 +225,7 @@ test "a district saves its own answers, and goes on after requests that are refu
     expect served(afternoon)
       == "error out of range\n".repeat(4)
         + "error bad request\n".repeat(6)
-        + "ok\n{row(".....AB.A", "C")}error bad request\n"
+        + "ok\n{row(".....AB.A", "C")}\nerror bad request\n"
 
     expect run_command("recover db").stdout == "Repaired 0 pages.\nFingerprint: 9885af3f\n"
   })
@@ -246,7 +237,7 @@ test "a tab or a lone CR isn't a space, and a later group can clear an earlier o
     expect fingerprint(run_command("recover db")) == "4c0a1cdb\n"
     input = "get\t2 0\nsave 2 0 0 A\rB\n   \r\nsave 2 0 119 Q 2 1 0 R 2 0 119 .\n"
       + "get 2 0\nget 2 1\n   "
-    expect served(input) == "error bad request\n".repeat(2) + "ok\n{row("")}{row("R")}"
+    expect served(input) == "error bad request\n".repeat(2) + "ok\n{row("")}\n{row("R")}\n"
   })
 }
 
@@ -274,16 +265,17 @@ test "a dashboard sees how far each seat has got" with scenarios {
     room_2 = counts([(5, 120)])
     morning = "progress 0\nsave 0 0 0 ABCD 0 33 119 Z\nprogress 0\n"
       + "save 0 0 1 C.D 2 5 0 {"AB".repeat(60)}\nprogress 0\nprogress 1\nprogress 2\n"
-    expect served(morning) == "{blank}ok\n{counts([(0, 4), (33, 1)])}ok\n{room_0}{blank}{room_2}"
+    expect served(morning)
+      == "{blank}\nok\n{counts([(0, 4), (33, 1)])}\nok\n{room_0}\n{blank}\n{room_2}\n"
 
     status = "ok 0 of 3 pages behind, and 0 bytes of log kept\n"
     expect served("status\n  progress   02 \r\nprogress 0\nstatus\n")
-      == "{status}{room_2}{room_0}{status}"
+      == "{status}{room_2}\n{room_0}\n{status}"
 
     bad = "error bad request\n"
     afternoon = "progress\nprogress 0 0\nprogress 9 9\nprogress -1\nPROGRESS 0\nprogress 3\n"
       + "progress 99999999999999999999999\nsave 1 0 0 A 3 0 0 A\nprogress 1\nprogress 1"
-    expect served(afternoon) == bad.repeat(5) + "error out of range\n".repeat(3) + blank + bad
+    expect served(afternoon) == bad.repeat(5) + "error out of range\n".repeat(3) + "{blank}\n{bad}"
     expect run_command("recover db").stdout == "Repaired 0 pages.\nFingerprint: 6a78cf52\n"
   })
 }
@@ -327,12 +319,12 @@ test "no reply waits for more input, even if half of the next line has come" wit
     _ = run_command("create db 1")
     server = start_command("serve db")
     server.type_text("save 0 0 0 AB\nget 0 0\nsave 0 0")
-    expect becomes_true(1s, () => server.stdout() == "ok\n{row("AB")}")
+    expect becomes_true(1s, () => server.stdout() == "ok\n{row("AB")}\n")
 
     server.type_text(" 1 C\r")
     wait(1s)
     server.type_text("\nget 0 0\nget")
-    expect becomes_true(1s, () => server.stdout() == "ok\n{row("AB")}ok\n{row("AC")}")
+    expect becomes_true(1s, () => server.stdout() == "ok\n{row("AB")}\nok\n{row("AC")}\n")
   })
 }
 
@@ -348,14 +340,19 @@ test "serve ends at once if a reply can't be written" with scenarios {
 
 // ---- Damaged and stray files ----
 
-test "recovery names a damaged page, and repairs the others" with scenarios {
+fn with_page_0_damaged(scene: fn()) {
   with_tool(() => {
     // Room 0 is saved by the recovery after the kill, and then changes again.
     _ = run_command("replay db {small} --kills 1 --full --leave-killed")
     var pages = read_file_bytes("db/pages") else panic("there's no page file")
-    pages[9000] ^= 1
+    pages[byte_in_page(0)] ^= 1
     write_file("db/pages", pages)
+    scene()
+  })
+}
 
+test "recovery names a damaged page, and repairs the others" with scenarios {
+  with_page_0_damaged(() => {
     expect run_command("recover db") == CommandResult {
       exit_code: 1,
       stdout: "Repaired 1 page.\n",
@@ -369,19 +366,14 @@ test "recovery names a damaged page, and repairs the others" with scenarios {
 }
 
 test "a damaged page is reported by its turn, and only its own room is unavailable" with scenarios {
-  with_tool(() => {
-    _ = run_command("replay db {small} --kills 1 --full --leave-killed")
-    var pages = read_file_bytes("db/pages") else panic("there's no page file")
-    pages[9000] ^= 1
-    write_file("db/pages", pages)
-
+  with_page_0_damaged(() => {
     server = start_command("serve db")
     wait(1s)
     server.type_text("get 0 0\nsave 1 9 0 Y\nsave 1 9 0 Z 0 0 0 Z\nsave 0 0 0 Z 6 0 0 Z\nget 1 9\n")
     server.close_input()
     expect server.wait_for_exit(1s) == 0 and server.stderr() == "pagestore: page 0 is damaged\n"
     expect server.stdout()
-      == "error room 0 unavailable\nok\nerror room 0 unavailable\nerror out of range\n{row("Y")}"
+      == "error room 0 unavailable\nok\nerror room 0 unavailable\nerror out of range\n{row("Y")}\n"
     expect run_command("status db").stdout.starts_with("1 of 6 pages behind")
   })
 }
@@ -439,7 +431,7 @@ test "a store is created, served and recovered in a folder that ends in /." with
     expect run_command("create db/. 3") == CommandResult { stdout: "Created a store of 3 rooms.\n" }
     input = "save 0 0 0 A 0 1 0 A 0 2 0 A\nsave 1 0 0 NEW\nget 1 0\nprogress 0\n"
     expect run_command("serve db/.", input)
-      == CommandResult { stdout: "ok\nok\n{row("NEW")}{counts([(0, 1), (1, 1), (2, 1)])}" }
+      == CommandResult { stdout: "ok\nok\n{row("NEW")}\n{counts([(0, 1), (1, 1), (2, 1)])}\n" }
     expect run_command("status db/./.")
       == CommandResult { stdout: "0 of 3 pages behind, and 0 bytes of log kept\n" }
     expect run_command("recover db/.")

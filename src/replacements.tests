@@ -4,7 +4,7 @@ import io
 import sim
 import system { FakeDisk, FakeStdin, FakeStdout }
 import ./commands
-import ./page { Change }
+import ./fixtures { killed_store }
 import ./replay { Plan }
 import ./serve
 import ./store
@@ -12,16 +12,6 @@ import ./wrong_files { Files, files }
 
 with Fs, Disk, FileInfo, FileControl = FakeDisk.new(), Stdout, Console = FakeStdout.new()
 with Stdin = FakeStdin.new("")
-
-// Leaves rooms 0 to 2 with a saved copy and one change behind it, and room 3 blank. Two such stores
-// have the same versions in the same slots.
-fn killed_store(folder: Path, letter: u8) {
-  store.create(folder, 4)
-  var db = store.open(folder)
-  db.commit(List.filled_by(3, room => Change { page: room, offset: 0, bytes: [letter] }))
-  db.checkpoint()
-  db.commit(List.filled_by(3, room => Change { page: room, offset: 1, bytes: [letter] }))
-}
 
 fn for_each_file(from: Path, to: Path, transfer: fn(Path, Path) fails io.Error) {
   io.make_folders(to)
@@ -138,8 +128,10 @@ const plan = Plan {
 fn Command.run(self, edit operator: Operator) -> Bool {
   sim.set_max_delay(0ms)  // The input chooses the pauses.
   for name in ["db", "other", "moved"] { io.remove_tree("./{name}") }
-  killed_store("other", 'Z')
-  if self is not :replay { killed_store("db", 'A') }
+
+  // The two stores have the same versions in the same slots.
+  killed_store(3, blank_rooms: 1, folder: "other", letters: "ZZ")
+  if self is not :replay { killed_store(3, blank_rooms: 1) }
 
   with Stdin, Stdout = edit operator {
     match self {

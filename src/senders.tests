@@ -4,8 +4,8 @@ import io
 import sim
 import system { FakeDisk, FakeStdin, FakeStdout }
 import ./crashes { Fault }
+import ./fixtures { flip_bit_in_page, killed_store, printed }
 import ./full_recovery
-import ./page { Change }
 import ./serve
 import ./store
 
@@ -90,26 +90,17 @@ fn Model.reply(edit self, line: Line) -> Text {
   }
 }
 
-// Leaves each of three rooms with a saved copy, and one change behind it.
-fn killed_store() -> Model {
+// Starts again with a killed store of three rooms, and returns what they hold.
+fn start_over() -> Model {
   sim.set_max_delay(0ms)  // The tests choose the pauses.
   io.remove_tree("db")
-  store.create("db", 3)
-  var db = store.open("db")
-  db.commit(List.filled_by(3, room => Change { page: room, offset: 0, bytes: ['A'] }))
-  db.checkpoint()
-  db.commit(List.filled_by(3, room => Change { page: room, offset: 1, bytes: ['B'] }))
+  killed_store(3)
   Model { sheets: List.filled(3, copy "AB".pad_end(4080, '.').bytes) }
 }
 
 fn stored_sheets() -> List<List<u8>> {
   full_recovery.contents("db").map(body => body.map(byte => if byte == 0 { '.' } else { byte }))
 }
-
-fn printed() -> Text { Stdout.out.utf8_lossy() }
-
-// Damages a room's saved copy, or mends it again.
-fn flip_bit(room: Room) { Fs.files["db/pages"][(2 + 2 * room) * 4096 + 100] ^= 1 }
 
 // A pause lasts for one look at the input, so `serve` takes one idle turn in it.
 type PieceSize = Int where 1 <= it <= 60
@@ -120,8 +111,8 @@ test "however the input is split or timed, the replies and sheets are those of a
   arrivals: List<Arrival>,
   damaged: Room?,
 ) {
-  var model = Model { ..killed_store(), damaged }
-  if damaged is some(room) and room < 3 { flip_bit(room) }
+  var model = Model { ..start_over(), damaged }
+  if damaged is some(room) and room < 3 { flip_bit_in_page(room) }
 
   var rest = copy lines.map(line => line.text()).join("").bytes
   for arrival in arrivals {
@@ -138,15 +129,15 @@ test "however the input is split or timed, the replies and sheets are those of a
   serve.run("db")
   expect printed() == lines.map(line => model.reply(line)).join("")
 
-  if damaged is some(room) and room < 3 { flip_bit(room) }
+  if damaged is some(room) and room < 3 { flip_bit_in_page(room) }
   expect stored_sheets() == model.sheets
 }
 
 // Serves the lines with no pause. Returns the replies to those that aren't a `progress`, and how
 // many changes each page still lacks.
 fn apart_from_progress(lines: [Line], damaged: Room) -> (List<Text>, List<Size>) {
-  _ = killed_store()
-  if damaged < 3 { flip_bit(damaged) }
+  _ = start_over()
+  if damaged < 3 { flip_bit_in_page(damaged) }
   Stdin.input = copy lines.map(line => line.text()).join("").bytes
   Stdout.out = []
   serve.run("db")
@@ -264,7 +255,7 @@ test "after a fault at any write, the store has the saves up to some line, and a
   seed = each(0..3)
   Disk.garbles_torn_writes = true
   for delay in 0..1000 {
-    var model = killed_store()
+    var model = start_over()
     match fault {
       :power_cut => Disk.power_loss_after = delay
       :kill => Disk.failing_changes = [delay] + List.filled(20, 0)  // No cleanup gets through.
@@ -289,7 +280,7 @@ test "after a fault at any write, the store has the saves up to some line, and a
 test "whichever call fails, even a read, each reply is true and no save is kept in part" {
   set_time_limit(120s)
   for delay in 0..1000 {
-    var model = killed_store()
+    var model = start_over()
     Disk.failing_calls = [delay]
     has_finished = send(bursts())
     was_fault_met = Disk.failing_calls.is_empty()

@@ -2,8 +2,7 @@ import sim
 import system { FakeDisk, FakeStdin, FakeStdout }
 import ./answer_sheet
 import ./damage { Damaged }
-import ./page { Change }
-import ./page_file { PageCount }
+import ./fixtures { counts, flip_bit_in_page, killed_store, printed, row, syncs }
 
 with Fs, Disk, FileInfo, FileControl = FakeDisk.new(), Stdout, Console = FakeStdout.new()
 with Stdin = FakeStdin.new("")
@@ -14,11 +13,7 @@ fn serve(input: Str) -> List<Text> {
   Stdin.input = copy input.bytes
   Stdout.out = []
   run("db")
-  Stdout.out.utf8_lossy().lines().map(line => copy line)
-}
-
-fn syncs() -> Size {
-  Disk.sync.calls.size + Disk.sync_yielding.calls.size + Disk.sync_parent.calls.size
+  printed().lines().map(line => copy line)
 }
 
 fn syncs_to_serve(input: Str) -> Int {
@@ -48,17 +43,6 @@ test "input that can't be read isn't taken for its end" {
   expect serve("status\n") fails io.Error { reason: :other, .. }
 }
 
-// Leaves each room with a saved copy that has "A" for seat 0, and a "B" after it that's in the log.
-fn killed_store(rooms: PageCount) {
-  store.create("db", rooms)
-  var db = store.open("db")
-  db.commit(List.filled_by(rooms, room => Change { page: room, offset: 0, bytes: ['A'] }))
-  db.checkpoint()
-  db.commit(List.filled_by(rooms, room => Change { page: room, offset: 1, bytes: ['B'] }))
-}
-
-fn row(start: Str) -> Text { "ok {start.pad_end(120, '.')}" }
-
 test "a request doesn't wait for the backlog, which is left for the next run" {
   killed_store(9)
   expect serve("get 8 0\nstatus\n")
@@ -66,14 +50,12 @@ test "a request doesn't wait for the backlog, which is left for the next run" {
   expect store.open("db").backlog() == 8
 }
 
-fn counts(first_seat: Int) -> Text { "ok {first_seat}{" 0".repeat(33)}" }
-
 // Returns the replies to one batch, with no opening, idle turn or closing around it.
 fn ask(edit db: Store, lines: [Str]) -> List<Text> {
   Stdout.out = []
   batch = lines.filter_map(line => protocol.parse(line, db.page_count()))
   answer_batch(edit db, batch)
-  Stdout.out.utf8_lossy().lines().map(line => copy line)
+  printed().lines().map(line => copy line)
 }
 
 test "a sweep counts the answers that are only in the log, and writes nothing" {
@@ -81,7 +63,7 @@ test "a sweep counts the answers that are only in the log, and writes nothing" {
   var db = store.open("db")
   changes_before = Disk.changes_tried
   expect ask(edit db, ["progress 0", "progress 1", "progress 2", "progress 0"])
-    == List.filled(4, counts(2))
+    == List.filled(4, counts([(0, 2)]))
   expect Disk.changes_tried == changes_before and db.backlog() == 3
 }
 
@@ -89,7 +71,8 @@ test "a progress between two saves repairs no page, and keeps none from being re
   killed_store(3)
   var db = store.open("db")
   lines = ["save 0 0 2 C", "progress 0", "progress 1", "progress 2", "get 2 0", "save 0 0 3 D"]
-  expect ask(edit db, lines) == ["ok", counts(3), counts(2), counts(2), row("AB"), "ok"]
+  expect ask(edit db, lines)
+    == ["ok", counts([(0, 3)]), counts([(0, 2)]), counts([(0, 2)]), row("AB"), "ok"]
   expect List.filled_by(3, room => db.missing_changes(room)) == [0, 1, 0]
 }
 
@@ -99,17 +82,17 @@ test "a progress is refused if a change that its page lacks can't be read" {
   Fs.denied = ["db/log-00000000000000060"]
   expect ask(edit db, ["progress 1"]) == ["error room 1 unavailable"]
   Fs.denied = []
-  expect ask(edit db, ["progress 1", "get 1 0"]) == [counts(2), row("AB")]
+  expect ask(edit db, ["progress 1", "get 1 0"]) == [counts([(0, 2)]), row("AB")]
 }
 
 test "a progress that finds an unsaved copy damaged stops the store, so no answer is lost" {
   store.create("db", 1)
   var db = store.open("db")
   expect ask(edit db, ["save 0 0 0 A"]) == ["ok"]
-  Fs.files["db/pages"][2 * 4096 + 100] ^= 1
+  flip_bit_in_page(0)
   expect ask(edit db, ["progress 0"]) fails Damaged.page(0)
   expect db.close() fails store.Refusal.stopped
-  expect serve("progress 0\n") == [counts(1)]
+  expect serve("progress 0\n") == [counts([(0, 1)])]
 }
 
 test "input that never pauses still gets an idle turn for every 100 requests" {
@@ -151,7 +134,7 @@ test "a page that fails only when the commit reads it again refuses just its own
   // Each of the three pages is read once, and then two of them again, each time with the label.
   Disk.failing_calls = [2 * 5]
   answer(edit db, lines.filter_map(line => protocol.parse(line, 3)))
-  expect Stdout.out.utf8_lossy() == "ok\nerror room 1 unavailable\n{row("AB")}\nok\n"
+  expect printed() == "ok\nerror room 1 unavailable\n{row("AB")}\nok\n"
   expect List.filled_by(3, room => answer_sheet.draw_row(db.read(room).body[..3]))
     == ["ABC", "AB.", "DB."]
 }

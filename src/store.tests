@@ -1,12 +1,10 @@
 import system { FakeDisk }
+import ./fixtures { flip_bit_in_page, syncs }
 
 with Fs, Disk, FileInfo, FileControl = FakeDisk.new()
 
 // These are small, so that a few commits fill a segment.
 const tiny = Tuning { segment_bytes: 60, checkpoint_bytes: 200, checkpoint_repairs: 2 }
-
-// A byte of the slot that page 0 is first written to.
-const in_page_0 = page_file.label_size + page.stored_size + 20
 
 fn put(number: PageNumber, offset: page.Offset, text: Str) -> Change {
   Change { page: number, offset, bytes: text.bytes }
@@ -18,7 +16,7 @@ fn Store.text(edit self, number: PageNumber) -> Text {
 }
 
 // Leaves pages 0, 1 and 2 behind, holding "aB", "c" and "d". Page 3 is blank.
-fn killed_store() {
+fn killed_with_three_behind() {
   create("db", 4)
   var store = open("db", tiny)
   store.commit([put(0, 0, "ab")])
@@ -38,7 +36,7 @@ fn sampled_log_bytes() -> Int {
 }
 
 test "a restart reads no page, and a request repairs only its own" {
-  killed_store()
+  killed_with_three_behind()
   Disk.restart(each(0..4))
   before = bytes_read_in_place()
   var store = open("db", tiny)
@@ -52,7 +50,7 @@ test "a restart reads no page, and a request repairs only its own" {
 }
 
 test "a peek sees the changes that a page lacks, and leaves it behind" {
-  killed_store()
+  killed_with_three_behind()
   var store = open("db", tiny)
   changes_before = Disk.changes_tried
   seen = List.filled_by(4, number => store.peek(number))
@@ -70,7 +68,7 @@ fn bytes_read() -> Int {
 }
 
 test "a restart reads just the checkpoint, the log, the label and a sample of each log file" {
-  killed_store()
+  killed_with_three_behind()
   others = io.list_names("db").filter(name => name != "pages")
   allowed = page_file.label_size + others.sum(name => Fs.files["db/{name}"].size)
   before = bytes_read()
@@ -78,12 +76,8 @@ test "a restart reads just the checkpoint, the log, the label and a sample of ea
   expect bytes_read() - before == allowed + sampled_log_bytes()
 }
 
-fn syncs() -> Size {
-  Disk.sync.calls.size + Disk.sync_yielding.calls.size + Disk.sync_parent.calls.size
-}
-
 test "a commit that doesn't start a log file takes one sync" {
-  killed_store()
+  killed_with_three_behind()
   var store = open("db")
   before = syncs()
   for number in 0..4 { store.commit([put(number, 0, "x"), put(0, 1, "y")]) }
@@ -91,7 +85,7 @@ test "a commit that doesn't start a log file takes one sync" {
 }
 
 test "a commit to a page that's behind builds on the missing changes" {
-  killed_store()
+  killed_with_three_behind()
   var store = open("db", tiny)
   store.commit([put(0, 2, "x"), put(0, 2, "C")])
   expect store.text(0) == "aBC"
@@ -102,14 +96,14 @@ test "a commit to a page that's behind builds on the missing changes" {
 }
 
 test "a commit repairs only the pages that it names" {
-  killed_store()
+  killed_with_three_behind()
   var store = open("db", tiny)
   store.commit([put(1, 1, "x"), put(3, 0, "y")])
   expect List.filled_by(4, number => store.missing_changes(number)) == [2, 0, 1, 0]
 }
 
 test "a commit that names an unknown page changes nothing" {
-  killed_store()
+  killed_with_three_behind()
   var store = open("db", tiny)
   expect store.commit([put(0, 0, "x"), put(4, 0, "x")]) fails Refusal.no_such_page(4)
   store.commit([])
@@ -117,7 +111,7 @@ test "a commit that names an unknown page changes nothing" {
 }
 
 test "a commit that can't read one of its pages names it, and changes nothing" {
-  killed_store()
+  killed_with_three_behind()
   var store = open("db", tiny)
   Fs.files["db/log-00000000000000000"][30] ^= 1
   store.commit([put(1, 0, "x"), put(0, 0, "x")]) catch e {
@@ -129,7 +123,7 @@ test "a commit that can't read one of its pages names it, and changes nothing" {
 }
 
 test "after a failed sync, nothing is served until a restart" {
-  killed_store()
+  killed_with_three_behind()
   var store = open("db", tiny)
   Fs.failing_syncs = 1
   expect store.commit([put(0, 0, "x")]) fails io.Error { .. }
@@ -138,7 +132,7 @@ test "after a failed sync, nothing is served until a restart" {
 }
 
 test "a record that's damaged after the scan fails only its own page" {
-  killed_store()
+  killed_with_three_behind()
   var store = open("db", tiny)
   Fs.files["db/log-00000000000000000"][30] ^= 1
   expect store.read(0) fails Damaged.log(0)
@@ -146,7 +140,7 @@ test "a record that's damaged after the scan fails only its own page" {
 }
 
 test "an intact record is refused if it isn't the change that the page lacks" {
-  killed_store()
+  killed_with_three_behind()
   var store = open("db", tiny)
   (number, version) = each((1, 1), (0, 2))
   wrong = Record { version, change: put(number, 0, "xy") }
@@ -156,7 +150,7 @@ test "an intact record is refused if it isn't the change that the page lacks" {
 }
 
 test "a log that's cut short after the scan fails the pages that need the rest" {
-  killed_store()
+  killed_with_three_behind()
   var store = open("db", tiny)
   Fs.files["db/log-00000000000000000"].truncate(70)
   expect store.read(0) fails Damaged.log(61)
@@ -164,7 +158,7 @@ test "a log that's cut short after the scan fails the pages that need the rest" 
 }
 
 test "a store can't be opened twice, or created over another" {
-  killed_store()
+  killed_with_three_behind()
   expect create("db", 1) fails Refusal.folder_not_empty
   _first = open("db")
   expect open("db") fails Refusal.in_use
@@ -178,14 +172,14 @@ test "a store can't be created while another process is creating one" {
 }
 
 test "another store's log is refused" {
-  killed_store()
+  killed_with_three_behind()
   create("other", 4)
   io.copy_file("db/log-00000000000000000", "other/log-00000000000000000")
   expect open("other") fails Damaged.unrecognized_log("log-00000000000000000")
 }
 
 test "the loss of the log's end is noticed, once a checkpoint has seen it" {
-  killed_store()
+  killed_with_three_behind()
   open("db", tiny).close()
   io.remove("db/log-00000000000000091")
   expect open("db", tiny) fails Damaged.log(91)
@@ -194,7 +188,7 @@ test "the loss of the log's end is noticed, once a checkpoint has seen it" {
 fn Store.turns(edit self, count: Size) -> List<Turn> { List.filled_by(count, _ => @idle_turn()) }
 
 test "idle turns repair the oldest page first, and save their work" {
-  killed_store()
+  killed_with_three_behind()
   var store = open("db", tiny)
   expect store.turns(6)
     == [:repaired(0), :repaired(1), :checkpointed, :repaired(2), :checkpointed, :nothing_to_do]
@@ -215,7 +209,7 @@ test "enough new log makes a checkpoint due" {
 }
 
 test "one page that's behind keeps its records, through checkpoints and a second kill" {
-  killed_store()
+  killed_with_three_behind()
   var store = open("db", tiny)
   for _ in 0..10 {
     store.commit([put(0, 2, "x"), put(2, 1, "y")])
@@ -240,7 +234,7 @@ test "a damaged page is refused and keeps its records, while the rest are repair
   store.commit([put(0, 1, "b"), put(1, 0, "c")])
   _ = take store
 
-  Fs.files["db/pages"][in_page_0] ^= 1
+  flip_bit_in_page(0)
   var again = open("db", tiny)
   expect again.idle_turn() fails Damaged.page(0)
   expect again.turns(3) == [:repaired(1), :checkpointed, :nothing_to_do]
@@ -248,7 +242,7 @@ test "a damaged page is refused and keeps its records, while the rest are repair
   expect again.finish_recovery() fails Damaged.page(0)
   again.close()
 
-  Fs.files["db/pages"][in_page_0] ^= 1
+  flip_bit_in_page(0)
   var mended = open("db", tiny)
   expect mended.text(0) == "ab"
 }
@@ -257,7 +251,7 @@ test "an unsaved copy that's found damaged stops the store, so a restart can reb
   create("db", 1)
   var store = open("db", tiny)
   store.commit([put(0, 0, "a")])
-  Fs.files["db/pages"][in_page_0] ^= 1
+  flip_bit_in_page(0)
   if each(true, false) {
     expect store.read(0) fails Damaged.page(0)
   } else {
@@ -305,7 +299,7 @@ test "whichever write or sync of a job fails, the store stops, though the disk w
   job = each(Job.all)
   for delay in 0..100 {
     io.remove_tree("db")
-    killed_store()
+    killed_with_three_behind()
     var store = open("db", tiny)
     _ = store.read(1)  // This gives a checkpoint something to sync.
 
@@ -349,7 +343,7 @@ test "a commit stops the store if the sync that limits unsynced writes fails" {
 }
 
 test "a checkpoint that can't read the label stops the store, and releases no log" {
-  killed_store()
+  killed_with_three_behind()
   var store = open("db", tiny)
   for number in 0..3 { _ = store.read(number) }
   Disk.read_at_yielding.answer_next(:failed(:other))
@@ -359,7 +353,7 @@ test "a checkpoint that can't read the label stops the store, and releases no lo
 }
 
 test "idle turns come back to a page that they once failed to read" {
-  killed_store()
+  killed_with_three_behind()
   var store = open("db", tiny)
   Disk.read_at.answer_next(:failed(:busy))
   expect store.idle_turn() fails io.Error { reason: :busy, .. }
@@ -367,7 +361,7 @@ test "idle turns come back to a page that they once failed to read" {
 }
 
 test "a page that stays unreadable is tried once in each round, after the others are saved" {
-  killed_store()
+  killed_with_three_behind()
   var store = open("db", tiny)
   Fs.denied = ["db/log-00000000000000000"]
   expect store.idle_turn() fails io.Error { reason: :denied, .. }
