@@ -1,6 +1,7 @@
 // Runs the store beside a plain list of pages, through kills, power cuts and disk failures.
 import io
 import system { FakeDisk }
+import ./faults { Fault }
 import ./full_recovery
 import ./page { Change }
 import ./store { Refusal, Store, Tuning, Unavailable }
@@ -72,12 +73,16 @@ fn Model.restart(edit self) -> Store {
   db
 }
 
-// How a run ends. A failed write or sync leaves the machine up, with its cache.
-pub type Fault = kill | power_cut | failed_change | failed_sync
+// Opens the store, and takes the steps. It's then killed, unless it `closes`.
+pub fn Model.run(edit self, steps: [Step], closes: Bool = false) {
+  var db = @restart()
+  for step in steps { @take_step(edit db, step) }
+  if closes { db.close() }
+}
 
-// Opens the store, and takes the steps until the fault comes, after `delay` changes to the disk.
-// Returns false if the steps ran out first, and the fault came after them.
-pub fn Model.run(
+// Runs until the fault comes. Returns false if the steps ran out first, and it came after them.
+// `seed` chooses what a power cut loses.
+pub fn Model.run_until(
   edit self,
   steps: [Step],
   fault: Fault,
@@ -85,24 +90,10 @@ pub fn Model.run(
   seed: Int,
   closes: Bool = false,
 ) -> Bool {
-  match fault {
-    :power_cut => Disk.power_loss_after = delay
-    :kill => Disk.failing_changes = [delay] + List.filled(20, 0)  // No cleanup gets through.
-    :failed_change => Disk.failing_changes = [delay]
-    :failed_sync => Disk.syncs_before_failure = delay
-  }
-
+  faults.schedule(fault, delay)
   var was_cut_short = false
-  {
-    var db = @restart()
-    for step in steps { @take_step(edit db, step) }
-    if closes { db.close() }
-  } catch io.Error(_) {
-    was_cut_short = true
-  }
-
-  Disk.failing_changes = []
-  Disk.syncs_before_failure = none
+  @run(steps, closes) catch io.Error(_) { was_cut_short = true }
+  faults.clear()
   if fault is :power_cut { Disk.restart(seed) }
   was_cut_short
 }
@@ -126,12 +117,13 @@ pub type Delay = Int where 0 <= it <= 40
 pub data Run { steps: Steps, fault: Fault, delay: Delay, seed: u8, closes: Bool }
 pub type Runs = List<Run> where it.size <= 6
 
+pub fn Model.play(edit self, run: Run) {
+  _ = @run_until(run.steps, run.fault, run.delay, run.seed, run.closes)
+}
+
 test "any work and any faults leave what a plain list and a full recovery hold" (runs: Runs) {
   var model = new_store()
-  for run in runs {
-    _ = model.run(run.steps, run.fault, run.delay, run.seed, run.closes)
-  }
-
+  for run in runs { model.play(run) }
   model.finish()
 }
 
@@ -155,8 +147,8 @@ test "a fault at each write, and then a second at each write of the recovery" {
     for second_delay in 0..100 {
       io.remove_tree("db")
       var model = new_store()
-      was_first_met = model.run(morning, first, first_delay, second_delay)
-      was_second_met = model.run(recovery, second, second_delay, first_delay)
+      was_first_met = model.run_until(morning, first, first_delay, second_delay)
+      was_second_met = model.run_until(recovery, second, second_delay, first_delay)
 
       // Whatever the two faults left unsynced is put at risk too.
       Disk.restart(first_delay + second_delay)
@@ -191,7 +183,7 @@ test "work goes on after any one call fails, even a read, and nothing is lost" {
   for delay in 0..1000 {
     io.remove_tree("db")
     var model = new_store()
-    _ = model.run(morning, :kill, 1000, 0)
+    model.run(morning)
 
     Disk.failing_calls = [delay]
     {
@@ -257,7 +249,7 @@ test "once the disk works again, idle turns repair every page and release the lo
   for delay in 0..1000 {
     io.remove_tree("db")
     var model = new_store()
-    _ = model.run(morning, :kill, 1000, 0)
+    model.run(morning)
     var db = store.open("db", tuning)
 
     Disk.failing_calls = [delay] + List.filled(failures_in_a_row - 1, 0)

@@ -3,7 +3,7 @@
 import io
 import sim
 import system { FakeDisk, FakeStdin, FakeStdout }
-import ./crashes { Fault }
+import ./faults { Fault }
 import ./fixtures { flip_bit_in_page, killed_store, printed }
 import ./full_recovery
 import ./serve
@@ -256,17 +256,10 @@ test "after a fault at any write, the store has the saves up to some line, and a
   Disk.garbles_torn_writes = true
   for delay in 0..1000 {
     var model = start_over()
-    match fault {
-      :power_cut => Disk.power_loss_after = delay
-      :kill => Disk.failing_changes = [delay] + List.filled(20, 0)  // No cleanup gets through.
-      :failed_change => Disk.failing_changes = [delay]
-      :failed_sync => Disk.syncs_before_failure = delay
-    }
-
+    faults.schedule(fault, delay)
     has_finished = send(bursts())
     was_fault_met = not has_finished or (fault is :failed_change and Disk.failing_changes == [])
-    Disk.failing_changes = []
-    Disk.syncs_before_failure = none
+    faults.clear()
     if fault is :power_cut or seed > 0 { Disk.restart(seed * 1000 + delay) }
 
     unanswered = model.check_replies(bursts().join([]), may_fail_reads: fault is :power_cut)

@@ -2,8 +2,9 @@
 import file_details
 import io
 import system { FakeDisk }
-import ./crashes { Fault, Model, Run, Runs, Step }
+import ./crashes { Model, Run, Runs, Step }
 import ./damage { Damaged }
+import ./faults { Fault }
 import ./page { Change, PageNumber }
 import ./store { Store }
 
@@ -60,10 +61,7 @@ fn Model.try_removals(self) {
 
 test "after any work and any faults, no removal of a file loses a commit" (runs: Runs) {
   var model = crashes.new_store()
-  for run in runs {
-    _ = model.run(run.steps, run.fault, run.delay, run.seed, run.closes)
-  }
-
+  for run in runs { model.play(run) }
   model.try_removals()
 }
 
@@ -72,8 +70,8 @@ test "no removal loses a commit that follows a restart, wherever the run before 
   for delay in 0..1000 {
     io.remove_tree("db")
     var model = crashes.new_store()
-    was_fault_met = model.run(crashes.morning, fault, delay, delay)
-    _ = model.run([:commit([(2, :first)])], :kill, 1000, 0)
+    was_fault_met = model.run_until(crashes.morning, fault, delay, delay)
+    model.run([:commit([(2, :first)])])
     model.try_removals()
     if not was_fault_met { break }
     expect delay < 999
@@ -104,7 +102,7 @@ test "after any work and any faults, no older copy of a file gives a wrong page"
   for index, run in runs {
     backups.push(files())
     if model.in_doubt is not none { doubts[index] = model.edits }
-    _ = model.run(run.steps, run.fault, run.delay, run.seed, run.closes)
+    model.play(run)
   }
 
   // As README.md says, a backup of a commit that was then dropped can bring it back unnoticed.
@@ -121,11 +119,11 @@ test "no older copy of a file gives a wrong page, however much of the log has be
   var model = crashes.new_store(), backups = List<Files>()
   for step in crashes.morning {
     backups.push(files())
-    _ = model.run([step], :kill, 1000, 0)
+    model.run([step])
   }
 
   reads = List.filled_by(each(0..=3), number => Step.read(number))
-  _ = model.run(reads, :kill, 1000, 0, closes: true)
+  model.run(reads, closes: true)
   model.try_older_copies(backups)
 }
 
@@ -134,10 +132,7 @@ fn store_after(runs: [Run], salt: Int) -> Model {
   io.remove_tree("db")
   Random.below.answer_next(salt)
   var model = Model { ..crashes.new_store(), edits: 100 * salt }
-  for run in runs {
-    _ = model.run(run.steps, run.fault, run.delay, run.seed, run.closes)
-  }
-
+  for run in runs { model.play(run) }
   model
 }
 
@@ -242,5 +237,5 @@ test "whichever files a snapshot shares with a store, using it changes none of t
   expect has_opened != "pages".starts_with(linked)
 
   io.remove_tree("snap")
-  expect not model.run([:read(0), :read(1), :read(2)], :kill, 1000, 0)
+  model.run([:read(0), :read(1), :read(2)])
 }
