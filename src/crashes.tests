@@ -24,13 +24,14 @@ pub table Span | offset: Int | size: Int {
 pub type Edits = List<(Number, Span)> where it.size <= 3
 pub type Step = commit(Edits) | read(Number) | idle | checkpoint
 
-// `in_doubt` is what the pages hold if the commit that was under way took effect. `dropped` has
-// what `edits` was after each such commit that didn't.
+// The body of each page.
+pub type Contents = List<List<u8>>
+
 pub data Model {
-  pages: List<List<u8>>,
-  in_doubt: List<List<u8>>? = none,
-  edits: Int = 0,
-  dropped: List<Int> = [],
+  pages: Contents,
+  in_doubt: Contents? = none,    // what they hold if the commit that was under way took effect
+  dropped: List<Contents> = [],  // each `in_doubt` whose commit a restart then dropped
+  edits: Int = 0,                // gives each edit a byte of its own
 }
 
 pub fn new_store() -> Model {
@@ -68,7 +69,7 @@ fn Model.restart(edit self) -> Store {
   recovered = full_recovery.contents("db")
   expect recovered == @pages or recovered == @in_doubt
   db = store.open("db", tuning)
-  if @in_doubt is some(pages) and pages != recovered { @dropped.push(@edits) }
+  if @in_doubt is some(pages) and pages != recovered { @dropped.push(pages) }
   (@pages, @in_doubt) = (recovered, none)
   db
 }

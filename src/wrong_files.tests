@@ -2,9 +2,10 @@
 import file_details
 import io
 import system { FakeDisk }
-import ./crashes { Model, Run, Runs, Step }
+import ./crashes { Contents, Model, Run, Runs, Step }
 import ./damage { Damaged }
 import ./faults { Fault }
+import ./full_recovery
 import ./page { Change, PageNumber }
 import ./store { Store }
 
@@ -84,13 +85,29 @@ fn replaced(sound: Files, name: Str, bytes: [u8]) -> Files {
   wrong
 }
 
-// An older copy of the last log file is that file cut between two commits, which can't be noticed.
-fn Model.try_older_copies(self, backups: [Files]) {
+fn last_log(files: Files) -> Text? { files.keys().last_where(name => name.starts_with("log-")) }
+
+// A copy of the store's files, with what they recover to.
+data Backup { files: Files, contents: Contents }
+
+fn back_up() -> Backup {
+  Backup { files: files(), contents: full_recovery.contents("db") }
+}
+
+// README.md's limit on a dropped commit: a backup from before the drop can bring it back unnoticed.
+// That takes a backup that holds the whole commit, and just the file that it's in.
+fn Model.brings_back_dropped_commit(self, backup: Backup, name: Str) -> Bool {
+  @dropped.has(backup.contents) and name == last_log(backup.files)
+}
+
+fn Model.try_older_copies(self, backups: [Backup]) {
   sound = files()
-  last_log = sound.keys().last_where(name => name.starts_with("log-"))
   for backup in backups {
-    for name, bytes in backup {
-      if name != last_log { _ = @outcome_with(replaced(sound, name, bytes)) }
+    for name, bytes in backup.files {
+      // README.md's limit on the last log file: an older copy of it is a cut between two commits.
+      if name == last_log(sound) { continue }
+      if @brings_back_dropped_commit(backup, name) { continue }
+      _ = @outcome_with(replaced(sound, name, bytes))
     }
   }
 
@@ -98,27 +115,41 @@ fn Model.try_older_copies(self, backups: [Files]) {
 }
 
 test "after any work and any faults, no older copy of a file gives a wrong page" (runs: Runs) {
-  var model = crashes.new_store(), backups = List<Files>(), doubts = Map<Size, Int>()
-  for index, run in runs {
-    backups.push(files())
-    if model.in_doubt is not none { doubts[index] = model.edits }
+  var model = crashes.new_store(), backups = List<Backup>()
+  for run in runs {
+    backups.push(back_up())
     model.play(run)
-  }
-
-  // As README.md says, a backup of a commit that was then dropped can bring it back unnoticed.
-  for index, edits in doubts {
-    names = backups[index].keys()
-    last_log = names.last_where(name => name.starts_with("log-")) else continue
-    if model.dropped.has(edits) { _ = backups[index].swap_remove(last_log) }
   }
 
   model.try_older_copies(backups)
 }
 
+test "of the backups around a dropped commit, only the log file that holds it is left untried" {
+  var model = crashes.new_store()
+  model.run([:commit([(0, :first)])])
+  before = back_up()
+
+  // Each sync fails in turn, up to the commit's. That commit then reads back until the power fails.
+  step = Step.commit([(1, :first)])
+  for delay in 0..100 {
+    expect model.run_until([step], :failed_sync, delay, seed: 0)
+    if model.in_doubt is not none { break }
+  }
+
+  holding = back_up()
+  Disk.restart(0)
+  model.run([:commit([(2, :first)])], closes: true)
+
+  for backup in [before, holding, back_up()] {
+    untried = backup.files.keys().filter(name => model.brings_back_dropped_commit(backup, name))
+    expect untried.join(" ") == if backup == holding { "log-00000000000000000" } else { "" }
+  }
+}
+
 test "no older copy of a file gives a wrong page, however much of the log has been released" {
-  var model = crashes.new_store(), backups = List<Files>()
+  var model = crashes.new_store(), backups = List<Backup>()
   for step in crashes.morning {
-    backups.push(files())
+    backups.push(back_up())
     model.run([step])
   }
 
