@@ -1,4 +1,5 @@
 import system { FakeDisk, FakeStdout }
+import ./fixtures { printed }
 import ./traffic { Answer }
 
 with Fs, Disk, FileInfo, FileControl = FakeDisk.new(), Stdout, Console = FakeStdout.new()
@@ -7,8 +8,6 @@ fn new_replay(plan: Plan) -> Replay {
   store.create("db", plan.rooms)
   Replay { plan, traffic: Traffic(plan.seed, plan.rooms), acknowledged: Acknowledged() }
 }
-
-fn printed() -> Text { Stdout.out.utf8_lossy() }
 
 const three_rooms = Plan { rooms: 3, full: false, leave_killed: false }
 
