@@ -4,25 +4,12 @@ import os
 import signal
 import subprocess
 import time
-from pathlib import Path
-from subprocess import PIPE
 
-PROGRAM = os.environ["PROGRAM"]
+from pagestore import PROGRAM, ask, expect_refused, files, finish, output, start
 
 
 def shell(line):
     subprocess.run(line, shell=True, check=True, stdout=subprocess.DEVNULL)
-
-
-def run(command, lines=""):
-    done = subprocess.run([PROGRAM, *command.split()], input=lines, capture_output=True, text=True)
-    return done.returncode, done.stdout, done.stderr
-
-
-def output(command, lines=""):
-    code, stdout, stderr = run(command, lines)
-    assert (code, stderr) == (0, ""), (command, code, stderr)
-    return stdout
 
 
 def new_stores(*folders):
@@ -31,18 +18,16 @@ def new_stores(*folders):
         output(f"create {folder} 3")
 
 
-def start(folder, line):
+def start_serving(folder, line):
     """Returns a `serve` that has given `ok` to this line."""
-    command = [PROGRAM, "serve", folder]
-    server = subprocess.Popen(command, stdin=PIPE, stdout=PIPE, stderr=PIPE, text=True)
+    server = start(f"serve {folder}")
     time.sleep(0.2)  # Its idle turns clear any backlog.
-    print(line, file=server.stdin, flush=True)
-    assert server.stdout.readline().startswith("ok")
+    assert ask(server, f"{line}\n").startswith("ok")
     return server
 
 
 def kill_after(folder, line):
-    with start(folder, line) as server:
+    with start_serving(folder, line) as server:
         server.kill()
 
 
@@ -50,23 +35,11 @@ def answers(folder, room):
     return output(f"serve {folder}", f"get {room} 0\n").removeprefix("ok ").rstrip(".\n")
 
 
-def files(folder):
-    return {path.name: path.read_bytes() for path in Path(folder).iterdir()}
-
-
-def expect_refused(folder, word):
-    before = files(folder)
-    for command in ["status {}", "show {} 0", "recover {}", "serve {}"]:
-        code, stdout, stderr = run(command.format(folder), "get 0 0\n")
-        assert (code, stdout) == (1, "") and word in stderr, (command, code, stdout, stderr)
-        assert files(folder) == before
-
-
 def expect_to_stop(server, lines, folder):
     """It has to say why, give no reply, and leave this folder as it is."""
     before = files(folder)
-    stdout, stderr = server.communicate(lines)
-    assert (server.returncode, stdout) == (1, ""), (lines, server.returncode, stdout)
+    code, stdout, stderr = finish(server, lines)
+    assert (code, stdout) == (1, ""), (lines, code, stdout)
     assert stderr.startswith("pagestore: ") and files(folder) == before
 
 
@@ -91,7 +64,7 @@ def replaced_folder():
         for first, rest in [("status", "save 0 0 0 OLD\n"), ("save 1 0 0 A", "")]:
             new_stores("db")
             shell("cp -a db backup")
-            server = start("db", first)
+            server = start_serving("db", first)
             shell(f"mv db db.old && {replace}")
             expect_to_stop(server, rest, "db")
             assert answers("db.old", 1) == ("" if first == "status" else "A")
@@ -104,8 +77,7 @@ def replaced_while_created():
     before = files("B")
     for _ in range(20):
         shell("rm -rf db && mkdir db")
-        command = [PROGRAM, "create", "db", "10000"]
-        with subprocess.Popen(command, stdout=PIPE, stderr=PIPE) as creator:
+        with start("create db 10000") as creator:
             while creator.poll() is None and not os.listdir("db"):
                 time.sleep(0.001)
             creator.send_signal(signal.SIGSTOP)
@@ -114,10 +86,10 @@ def replaced_while_created():
             if is_in_time:
                 shell("mv db db.old && mv B db")
             creator.send_signal(signal.SIGCONT)
-            stdout, _ = creator.communicate()
+            code, stdout, _ = finish(creator)
 
         if is_in_time:
-            assert (creator.returncode, stdout) == (1, b"") and files("db") == before
+            assert (code, stdout) == (1, "") and files("db") == before
             return
 
     raise AssertionError("the pages were always written too soon")
@@ -129,7 +101,7 @@ def overwritten_pages():
             new_stores("A", "B")
             output("serve A", "save 0 0 0 A\n")
             output("serve B", "save 0 0 0 B\n")
-            server = start("A", "save 1 0 0 NEW")
+            server = start_serving("A", "save 1 0 0 NEW")
             shell(f"cp A/pages right && {transfer} B/pages A/pages")
             expect_to_stop(server, rest, "A")
 
@@ -146,9 +118,10 @@ def linked_snapshot():
     shell("rm -r snap")
 
     # A store that's open already goes on, and the snapshot stays shut.
-    server = start("db", "status")
+    server = start_serving("db", "status")
     shell("cp -al db snap")
-    assert server.communicate("save 0 0 1 B\n") == ("ok\n", "") and server.returncode == 0
+    ending = finish(server, "save 0 0 1 B\n")
+    assert ending == (0, "ok\n", ""), ending
     expect_refused("snap", "link")
     shell("rm snap/pages")
     assert answers("db", 0) == "AB"

@@ -2,16 +2,9 @@
 """Drives `serve` through real pipes and files, with real kills and the longest lines."""
 import os
 import random
-import subprocess
 import time
-from subprocess import PIPE
 
-PROGRAM = os.environ["PROGRAM"]
-
-
-def run(*arguments, **options):
-    done = subprocess.run([PROGRAM, *arguments], check=True, capture_output=True, **options)
-    return done.stdout.decode()
+from pagestore import ask, output, start
 
 
 def as_file(lines):
@@ -21,17 +14,7 @@ def as_file(lines):
 
 
 def serve(folder, lines):
-    return run("serve", folder, stdin=as_file(lines)).splitlines()
-
-
-def start(folder, stdin=PIPE):
-    return subprocess.Popen([PROGRAM, "serve", folder], stdin=stdin, stdout=PIPE, stderr=PIPE)
-
-
-def ask(server, text):
-    server.stdin.write(text.encode())
-    server.stdin.flush()
-    return server.stdout.readline().decode()
+    return output(f"serve {folder}", stdin=as_file(lines)).splitlines()
 
 
 def backlog(status):
@@ -39,14 +22,13 @@ def backlog(status):
 
 
 def check_backlog():
-    run("replay", "behind", "--rooms", "20000", "--earlier", "400000", "--requests", "0",
-        "--kills", "0", "--leave-killed")
+    output("replay behind --rooms 20000 --earlier 400000 --requests 0 --kills 0 --leave-killed")
 
     # A file never pauses, so it gets just the turns that are owed.
     statuses = serve("behind", ["status"] * 10_001)
     assert backlog(statuses[0]) - backlog(statuses[-1]) == 100
 
-    server = start("behind")
+    server = start("serve behind")
     assert ask(server, "save 7 0 0 AB\nsta") == "ok\n"
     assert backlog(ask(server, "tus\n")) > 0
 
@@ -62,8 +44,7 @@ def check_backlog():
 
 
 def check_sweep():
-    run("replay", "swept", "--rooms", "2000", "--earlier", "100000", "--requests", "0",
-        "--kills", "0", "--leave-killed")
+    output("replay swept --rooms 2000 --earlier 100000 --requests 0 --kills 0 --leave-killed")
     before, *counts, after = serve(
         "swept", ["status", *(f"progress {room}" for room in range(2000)), "status"])
     assert (backlog(before), backlog(after)) == (2000, 2000 - 20)
@@ -75,8 +56,8 @@ def check_sweep():
 
 
 def check_rest():
-    run("create", "quiet", "1")
-    server = start("quiet")
+    output("create quiet 1")
+    server = start("serve quiet")
     assert ask(server, "save 0 0 0 A\nget") == "ok\n"
     time.sleep(2)
     server.stdin.close()
@@ -86,13 +67,13 @@ def check_rest():
 
 def check_shared_syncs():
     """The size of the log shows each commit. The tests in src/ count the syncs themselves."""
-    run("create", "shared", "100")
+    output("create shared 100")
     replies = serve("shared", [f"save {n % 100} 0 0 A\nstatus" for n in range(10_000)])
     assert replies[::2] == ["ok"] * 10_000 and len(set(replies[1::2])) == 200
 
 
 def check_closed_pipe():
-    server = start("quiet")
+    server = start("serve quiet")
     server.stdout.close()
     server.stdin.write(b"status\n")
     server.stdin.flush()
@@ -116,10 +97,10 @@ def check_kills():
     saves = [
         f"save {n % 100} 5 0 {letters(n)} {100 + n % 97} 5 0 {letters(n)}" for n in range(60_000)
     ]
-    run("create", "killed", "200")
+    output("create killed 200")
     answered = 0
     for wanted in [1, 150, 3000, 700, 5000]:
-        server = start("killed", as_file(saves[answered:]))
+        server = start("serve killed", as_file(saves[answered:]))
         for count, reply in enumerate(server.stdout, 1):
             assert reply == b"ok\n"
             answered += 1
@@ -138,7 +119,7 @@ def check_kills():
 
 def check_longest_lines():
     rng = random.Random(1)
-    run("create", "wide", "6000")
+    output("create wide 6000")
     lines = []
     for letter in "ABCDEFGHIJ":
         groups = [f"{room} 0 0 {letter}" for room in rng.sample(range(6000), 6000)]

@@ -2,10 +2,10 @@
 """Removes and swaps a store's real files, as a person might, and checks what each command says."""
 import os
 import shutil
-import subprocess
 from pathlib import Path
 
-PROGRAM = os.environ["PROGRAM"]
+from pagestore import expect_refused, output, run
+
 COMMANDS = ["status db", "show db 0", "recover db"]
 FIRST_LOG, LAST_LOG = "log-00000000000000000", "log-00000000004200000"
 RECOVERED = "Repaired 50 pages.\nFingerprint: b06f40cb\n"
@@ -15,32 +15,9 @@ CHECKPOINTED = "--rooms 50 --earlier 1000 --requests 40 --gap 1m --kills 1"
 db = Path("db")
 
 
-def run(command):
-    done = subprocess.run([PROGRAM, *command.split()], capture_output=True, text=True)
-    return done.returncode, done.stdout, done.stderr
-
-
-def output(command):
-    code, stdout, stderr = run(command)
-    assert (code, stderr) == (0, ""), (command, code, stderr)
-    return stdout
-
-
 def killed_store(folder="db", plan="--rooms 50 --earlier 200000 --requests 0 --kills 0"):
     shutil.rmtree(folder, ignore_errors=True)
     return output(f"replay {folder} {plan} --leave-killed")
-
-
-def files():
-    return {path.name: path.read_bytes() for path in db.iterdir()}
-
-
-def expect_refused(word):
-    before = files()
-    for command in COMMANDS:
-        code, stdout, stderr = run(command)
-        assert (code, stdout) == (1, "") and word in stderr, (command, code, stdout, stderr)
-        assert files() == before
 
 
 def sound_stores():
@@ -61,7 +38,7 @@ def removed_log_files():
         killed_store()
         for name in names:
             os.rename(db / name, name)
-        expect_refused("log")
+        expect_refused("db", "log")
         for name in names:
             os.rename(name, db / name)
         assert output("recover db") == RECOVERED
@@ -70,11 +47,11 @@ def removed_log_files():
 def emptied_log_file():
     killed_store()
     (db / LAST_LOG).write_bytes(b"")
-    expect_refused("log")
+    expect_refused("db", "log")
 
     killed_store(plan=CHECKPOINTED)
     (db / FIRST_LOG).write_bytes(b"")
-    expect_refused("log")
+    expect_refused("db", "log")
 
 
 def older_checkpoint():
@@ -84,7 +61,7 @@ def older_checkpoint():
     sheet = output("show db 0")
     os.rename(db / "checkpoint", "right")
     os.rename("older", db / "checkpoint")
-    expect_refused("checkpoint")
+    expect_refused("db", "checkpoint")
     os.rename("right", db / "checkpoint")
     assert output("show db 0") == sheet
 
@@ -100,7 +77,7 @@ def another_stores_files():
         for name in sorted(set(os.listdir(db)) & set(os.listdir("other")), reverse=True):
             os.rename(db / name, "right")
             shutil.copy(f"other/{name}", db)
-            expect_refused(name.split("-")[0])
+            expect_refused("db", name.split("-")[0])
             os.rename("right", db / name)
             assert output("show db 1") == sheet
 
