@@ -1,6 +1,7 @@
 """What the scripts share, for running the built program. A command is split at its spaces."""
 import os
 import subprocess
+import time
 from pathlib import Path
 from subprocess import PIPE
 
@@ -47,3 +48,32 @@ def expect_refused(folder, word):
         code, stdout, stderr = run(command.format(folder), "get 0 0\n")
         assert (code, stdout) == (1, "") and word in stderr, (command, code, stdout, stderr)
         assert files(folder) == before
+
+
+def shell(line):
+    subprocess.run(line, shell=True, check=True, stdout=subprocess.DEVNULL)
+
+
+def new_stores(*folders):
+    """Removes the folders that the checks use, and creates these with three rooms each."""
+    shell("rm -rf A B db db.old backup snap")
+    for folder in folders:
+        output(f"create {folder} 3")
+
+
+def start_serving(folder, line):
+    """Returns a `serve` that has given `ok` to this line."""
+    server = start(f"serve {folder}")
+    time.sleep(0.2)  # Its idle turns clear any backlog.
+    assert ask(server, f"{line}\n").startswith("ok")
+    return server
+
+
+def kill_after(folder, line):
+    with start_serving(folder, line) as server:
+        server.kill()
+
+
+def answers(folder, room):
+    """Returns the letters of the room's first seat."""
+    return output(f"serve {folder}", f"get {room} 0\n").removeprefix("ok ").rstrip(".\n")

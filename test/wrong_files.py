@@ -1,10 +1,12 @@
 #!/usr/bin/env python3
-"""Removes and swaps a store's real files, as a person might, and checks what each command says."""
+"""Opens real stores whose files are missing, damaged, older, another store's or hard-linked."""
 import os
 import shutil
 from pathlib import Path
 
-from pagestore import expect_refused, output, run
+from pagestore import (
+    answers, expect_refused, finish, kill_after, new_stores, output, run, shell, start_serving,
+)
 
 COMMANDS = ["status db", "show db 0", "recover db"]
 FIRST_LOG, LAST_LOG = "log-00000000000000000", "log-00000000004200000"
@@ -54,6 +56,24 @@ def emptied_log_file():
     expect_refused("db", "log")
 
 
+def dropped_commit():
+    for command, expected in zip(COMMANDS, outputs_without_last_commit()):
+        killed_store()
+        log = bytearray((db / LAST_LOG).read_bytes())
+        log[-1] ^= 1
+        (db / LAST_LOG).write_bytes(log)
+        code, stdout, stderr = run(command)
+        assert (code, stdout) == (0, expected), (command, code, stdout)
+        assert stderr.count("\n") == 1 and "dropped 30000 bytes" in stderr, (command, stderr)
+        output(command)  # They're gone now, so there's nothing more to say.
+
+
+def outputs_without_last_commit():
+    killed_store(plan="--rooms 50 --earlier 199000 --requests 0 --kills 0")
+    status, sheet = output("status db"), output("show db 0")
+    return [status, sheet, output("recover db").replace("49 pages", "50 pages")]
+
+
 def older_checkpoint():
     killed_store()
     shutil.copy(db / "checkpoint", "older")
@@ -82,27 +102,45 @@ def another_stores_files():
             assert output("show db 1") == sheet
 
 
-def dropped_commit():
-    for command, expected in zip(COMMANDS, outputs_without_last_commit()):
-        killed_store()
-        log = bytearray((db / LAST_LOG).read_bytes())
-        log[-1] ^= 1
-        (db / LAST_LOG).write_bytes(log)
-        code, stdout, stderr = run(command)
-        assert (code, stdout) == (0, expected), (command, code, stdout)
-        assert stderr.count("\n") == 1 and "dropped 30000 bytes" in stderr, (command, stderr)
-        output(command)  # They're gone now, so there's nothing more to say.
+def another_stores_log():
+    stray = "log-00000000000000030"
+    for copy, mixed in [("cp A/* B/", "B"), ("cp B/log-* A/", "A")]:
+        new_stores("A", "B")
+        kill_after("A", "save 0 0 0 A 0 1 0 A 0 2 0 A")
+        kill_after("A", "save 1 0 0 NEW")
+        output("serve B", "save 0 0 0 B\n")
+        kill_after("B", "save 0 0 0 B")
+        shell(copy)
+        expect_refused(mixed, stray)
+
+        os.remove(f"{mixed}/{stray}")
+        assert answers(mixed, 1) == "NEW"
+        assert output(f"recover {mixed}").endswith("Fingerprint: dac0b23d\n")
 
 
-def outputs_without_last_commit():
-    killed_store(plan="--rooms 50 --earlier 199000 --requests 0 --kills 0")
-    status, sheet = output("status db"), output("show db 0")
-    return [status, sheet, output("recover db").replace("49 pages", "50 pages")]
+def linked_snapshot():
+    new_stores("db")
+    kill_after("db", "save 0 0 0 A")
+    shell("cp -al db snap")
+    expect_refused("db", "link")
+    expect_refused("snap", "link")
+    shell("rm -r snap")
+
+    # A store that's open already goes on, and the snapshot stays shut.
+    server = start_serving("db", "status")
+    shell("cp -al db snap")
+    ending = finish(server, "save 0 0 1 B\n")
+    assert ending == (0, "ok\n", ""), ending
+    expect_refused("snap", "link")
+    shell("rm snap/pages")
+    assert answers("db", 0) == "AB"
 
 
 sound_stores()
 removed_log_files()
 emptied_log_file()
+dropped_commit()
 older_checkpoint()
 another_stores_files()
-dropped_commit()
+another_stores_log()
+linked_snapshot()
