@@ -45,8 +45,8 @@
   if it's behind, the log keeps growing.
 - If the disk fails to read a page or its records, idle turns try it again after each turn that
   finds nothing else to do. A `serve` that's resting doesn't retry it until its next input.
-- A damaged checkpoint, log, bookmark or label of `pages` keeps the store from opening. That goes
-  for the last commit too, if a checkpoint saw it or it begins a log file.
+- A damaged checkpoint, log, bookmark or label of `pages` keeps the store from opening. So does a
+  damaged last commit, which isn't dropped if a checkpoint saw it or it begins a log file.
 - A store is refused if it has lost its bookmark, or its last log file, even one whose commits are
   also in other files. So is a store from before the label and the bookmark.
 

@@ -1,36 +1,46 @@
 # Open Before Recovery Ends
 
-A page store that accepts work right after scanning its log. The scan only learns which pages are
-behind and where their missing changes are. A page is repaired when a request first needs it, and
-idle turns repair the rest. The command serves a school district's answers from it, or replays
-made-up ones with kills.
+This program keeps a school district's test answers in files. After it has been killed, it takes
+requests again without waiting for its recovery to end, so that no classroom is left waiting.
+
+Each room's answers are one *page* of the store. A save is *committed* by writing it durably to a
+*log*, and its page is only made durable later. So after a kill, some pages are *behind*, which
+means that they lack changes that are in the log. The number of such pages is the *backlog*.
+
+An ordinary store repairs all of those pages before it opens. This one only scans the log, to learn
+which pages are behind and where their changes are. It repairs a page when a request first needs it.
+It repairs the rest in *idle turns*, which are small pieces of work that it does between requests.
+
+## Serving a killed store
+
+Run these commands from the project's folder. They build the program, fill a new store of 2,000
+rooms with made-up answers, leave it as a kill would, and print its status.
 
     stet build -o tmp/pagestore
+    rm -rf tmp/district
+    tmp/pagestore replay tmp/district --requests 0 --kills 0 --leave-killed > /dev/null
+    tmp/pagestore status tmp/district
 
-## A district's day
+The last one shows that every page is behind:
 
-Make a store, and serve it. Each line of input is a request, and gets one line in reply. The rows of
-120 characters are shortened here.
+    2,000 of 2,000 pages behind, and 3,000,000 bytes of log kept
 
-    $ tmp/pagestore create tmp/district 2000
-    Created a store of 2,000 rooms.
-    $ tmp/pagestore serve tmp/district
-    save 7 0 0 ABCD
+Now serve that store. Each line of input is a request. These read the answers of seat 0 in room 7,
+change the first four, read them again, and ask for a room that isn't there.
+
+    printf 'get 7 0\nsave 7 0 0 WXYZ\nget 7 0\nget 2000 0\n' | tmp/pagestore serve tmp/district
+
+Each request gets one line in reply, without waiting for the other rooms to be repaired. A dot
+stands for a question that has no answer.
+
+    ok .D..CB.C.C.........BAADD.B.D...AC...C.D.A.D.D...A..CC.A.A.A..CC.C.DCD.DBB...D...DD.D.C.CB...BBA...AA.C..D..DA.DAC...A..A
     ok
-    save 7 0 1 .Z 1500 33 0 C
-    ok
-    get 7 0
-    ok A.ZD........
-
-Now kill it, with `kill -9` from another terminal, and serve again. It takes requests as soon as it
-has scanned the log, and repairs the rest while none is waiting.
-
-    $ tmp/pagestore status tmp/district
-    2 of 2,000 pages behind, and 94 bytes of log kept
-    $ printf 'get 7 0\nget 1500 33\nget 2000 0\n' | tmp/pagestore serve tmp/district
-    ok A.ZD........
-    ok C...........
+    ok WXYZCB.C.C.........BAADD.B.D...AC...C.D.A.D.D...A..CC.A.A.A..CC.C.DCD.DBB...D...DD.D.C.CB...BBA...AA.C..D..DA.DAC...A..A
     error out of range
+
+To start a district with no answers, run `tmp/pagestore create FOLDER ROOMS`, and serve that folder.
+
+## Requests
 
 | Request | Reply |
 |-|-|
@@ -48,8 +58,8 @@ that applies:
 2. `error out of range`, for no such room, seat or question.
 3. `error room 7 unavailable`, if that room's page is damaged or can't be read.
 
-A `progress` counts every earlier save, but it's only a look: it repairs no page and writes no file.
-A sweep of every room leaves the backlog as it was, apart from the idle turns, which go on as usual.
+A `progress` counts every earlier save, but it repairs no page and writes no file. If its room's
+page is behind, it replays the missing changes in memory each time.
 
 A sender may wait for each reply, or send many lines at once and read the replies as they come.
 Saves that are waiting together share a sync. After a kill, a power cut or a disk failure, the store
@@ -59,9 +69,19 @@ line. Some of those saves may be there already, and a resent `get` then sees the
 At the end of its input, `serve` closes the store and exits with 0. If the store stops, or a reply
 can't be written, it says why and exits with 1.
 
-## Replaying made-up traffic
+## The other commands
 
-    tmp/pagestore replay tmp/lazy           # 40 requests and two kills, in a new store
+These work on a store that's already there:
+
+    tmp/pagestore status tmp/district      # counts the pages that are behind, and repairs none
+    tmp/pagestore show tmp/district 1500   # prints a room's answers, repairing just its page
+    tmp/pagestore recover tmp/district     # repairs the rest, and prints the store's fingerprint
+
+A *fingerprint* is a checksum of all the answers, for telling whether two stores hold the same ones.
+
+`replay` sends made-up traffic to a new store, and kills it along the way:
+
+    tmp/pagestore replay tmp/lazy           # 40 requests and two kills
     tmp/pagestore replay tmp/full --full    # the same, but finishing each recovery before opening
 
 A replay prints a row for each request, with how many changes had to be replayed for it, how long
@@ -75,15 +95,38 @@ it waited, and how many pages are still behind. Both runs end with the same fing
 `replay --help` lists the options. With 100,000 rooms and 5 million answers in the log, the longest
 wait on a four-core virtual machine was 0.2 s, against 4 s with `--full`.
 
-The other commands work on a store that's already there:
+Every command exits with 1 if the store or the disk fails, or if its output can't be written, and
+with 2 for a wrong command line.
 
-    tmp/pagestore replay tmp/db --leave-killed
-    tmp/pagestore status tmp/db      # counts the pages that are behind
-    tmp/pagestore show tmp/db 1500   # prints a room's answers, repairing just its page
-    tmp/pagestore recover tmp/db     # repairs the rest
+## How it works
 
-It exits with 1 if the store or the disk fails, or if its output can't be written, and with 2 for a
-wrong command line.
+A store is a folder with four kinds of file.
+
+- `log-…` files hold the changes. A commit is synced there before any page is written.
+- `pages` has two slots for each page. New copies go to the spare one, so a write that's cut off
+  can't harm the safe one.
+- `checkpoint` names each page's safe copy, and where the scan starts. That's never after a change
+  that some page still lacks, and only the log before it is removed.
+- `bookmark` names the last log file, so that its loss is noticed. It's saved when a log file is
+  started. Before the last one is removed, it's given the log's end, so that an older checkpoint
+  can't pass for the latest.
+
+Each store draws a random 32-bit *salt*, and every file is tied to it. The checkpoint holds it,
+`pages` begins with a *label* that repeats it, and it seeds the checksums of the log and the
+bookmark. The label is read again with each page, and before each checkpoint.
+
+Every page, log record, bookmark and checkpoint that's read has to match its checksum, and a page's
+changes have to follow each other with no gap. A page that's damaged or can't be read is refused,
+while the others are served and repaired.
+
+A store *stops* if a write, a sync or a removal fails, if it can't read a page that it wrote since
+the last checkpoint, or if it finds its files moved or overwritten. It then refuses all work until
+it's opened again.
+
+To read the code, start with src/store.stet, which is the engine. Its reads, commits and idle turns
+are in src/store/, and a restart's scan is in src/wal.stet and src/log_scan.stet. `serve` is
+src/serve.stet. It takes a batch of the requests that are waiting (src/inbox.stet), reads their
+pages, works out the replies and changes (src/replies.stet), commits once, and then replies.
 
 ## If files are missing, mixed or moved
 
@@ -94,8 +137,8 @@ Every command refuses a store that:
 - holds a log file that isn't its own, whatever its number. Remove the file that the message names.
 - has a second hard link to its `pages`, as after `cp -al`. Remove the other link.
 
-It exits with 1 and changes no file, so that restores every answer. With an older copy of a file, a
-command gives the right answers or exits with 1.
+The command exits with 1 and changes no file, so those steps restore every answer. With an older
+copy of a file, a command gives the right answers or exits with 1.
 
 If a running command's folder is moved or replaced, or another store's `pages` is copied over its
 own, it says why and exits with 1 as it goes on with its work. It changes nothing in what took their
@@ -121,144 +164,53 @@ The command goes on, and says so on standard error:
   sheets can then be wrong. A backup from before a commit was dropped counts as such a copy.
 - **A killed store** needs some free disk space to open.
 - **Repeated `progress` sweeps** are slow while pages are behind.
-
-## How it works
-
-The engine is src/store.stet: `create`, `open`, `peek`, `read`, `commit`, `idle_turn` and `close`. A
-store is a folder with four kinds of file.
-
-- `log-…` holds the changes. A commit is synced there before any page is written.
-- `bookmark` names the last log file, so that its loss is noticed. It's saved when a log file is
-  started. Before the last one is removed, it's given the log's end, so that an older checkpoint
-  can't pass for the latest.
-- `pages` has two slots for each page. New copies go to the spare one, so a torn write can't harm
-  the safe one.
-- `checkpoint` names each page's safe copy, and where the scan starts. That's never after a change
-  that some page still lacks, and only the log before it is removed.
-
-Each store draws a random 32-bit salt, and every file is tied to it. The checkpoint holds it,
-`pages` begins with a label that repeats it, and it seeds the checksums of the log and the bookmark.
-Two stores have the same salt by a chance of one in four billion.
-
-A page doesn't hold the salt, so the label is read again with each one. The log and the checkpoint
-are reached by name, so before using them the store checks that the names of its folder and of
-`pages` still lead to the ones that it has open (src/location.stet).
-
-`serve` is src/serve.stet. It takes a batch of the requests that are waiting (src/inbox.stet), reads
-their pages, works out the replies and changes (src/replies.stet), commits once, and then replies.
+- **A request that arrives during an idle turn** waits for that turn to end.
+- **Two stores have the same salt** by a chance of one in four billion, and their files can then be
+  mixed unnoticed.
 
 ## What's proved
 
-Each rule here is about one call, and trusts Stet's file library. No proof follows the files through
-a crash, or shows that a valid request succeeds.
+`stet prove --thorough` proves these rules. Each is about one call, and trusts Stet's file library.
 
-**Reads and commits**
-- A read returns the page at its latest committed version, going by the changes that the scan found
-  and the commits since. Reads, idle turns and checkpoints never change a page's committed version,
-  and a commit raises it by one for each change.
-- Each byte that a read returns is what the latest change to it says, or else zero, provided that
-  the pages and records that came from the files were right. On the same condition, each page that
-  a repair or a commit writes is right. So is each record that a commit logs.
-- A peek, which is how `progress` looks at a page, returns the same version as a read, and on the
-  same condition the same bytes. It writes no file, and leaves each page as far behind as it was.
-- A commit succeeds only after the log has been given all of its changes, and has synced its write.
-  None of its changes goes to the page file before that. One that's refused because a page is
-  unavailable has logged nothing, and the store goes on.
-
-**A request works only on its own pages**
-- Opening a store reads only the checkpoint, the log, the bookmark and the label of `pages`. It
-  writes only to the log and the bookmark.
-- A read or a commit reads, writes and repairs only the pages that it names. An idle turn repairs
-  one page at most. The backlog is the exact number of pages that are behind. No time limit is
-  proved, and a request that arrives during an idle turn waits for it.
-
-**The log outlasts the repairs**
-- The log is released only after the page file has been synced and then a checkpoint saved, and
-  never past a change that a page is known to lack. A log file is only removed if, by the store's
-  list of them, it ends at or before that point.
-- No page is written to the slot that's named by the checkpoint that the store last loaded or saved,
-  and no two slots overlap.
-- If a write, a sync or a removal fails in an open store, the call fails and the store stops. It
-  also stops if it can't read a page that was written since the last checkpoint, even for a
-  `progress`. It then refuses all work, and changes no file.
-
-**Missing and mixed files**
-- A commit that starts a log file succeeds only after that file has been saved and then the
-  bookmark. Any other commit syncs the log once, and creates no file. Either may sync `pages` too.
-- A release that removes the last log file succeeds only if it has saved the log's end in the
-  bookmark. That the bookmark is saved first is only tested.
-- Opening a store neither succeeds nor writes until `pages` and the log files that it found have
-  passed their checks against the checkpoint's salt. What those checks refuse, hard links included,
-  is only tested. So are finding every log file, and what a restart makes of the bookmark.
-- A read or a peek returns a page only if the label, read in that same call, has passed its check.
-  Before it reads the log, the names of the folder and of `pages` have to pass theirs.
-- A commit logs nothing, and a checkpoint isn't saved and releases no log, until both names and the
-  label have passed in that same call. A name that fails, or a wrong label, stops the store. That a
-  moved or replaced one does fail is only tested.
-
-**Formats**
-- A page, or a record of version 1 or later, decodes to what was encoded. A page is written to its
-  own slot and read from the slot that's asked for, and a commit is encoded for the log's end. That
-  a record is written to and read from the right log file is only tested.
-- Given the bytes from a commit's start, the scan finds all of its records if it's whole, and
-  refuses it if its end is missing. Refusing one that has lost its start or its middle is only
-  tested.
-
-**Serving**
-- A line that's taken as a save changes only rooms that exist, and each of its groups stays within
-  one seat. Which lines are taken, and what they're taken to mean, is only tested.
-- A save gets `ok` just if all of its rooms are available, and otherwise names the first that isn't.
-  Just the saves that get `ok` are committed, whole and in order.
-- A `get` has each answer from its room's page, or from the latest save before it among the requests
-  that are answered together. A `progress` counts the letters among those same answers, for each of
-  the 34 seats.
-- Requests that are answered together get their replies only after their saves have been committed,
-  which happens once at most. `serve` makes no other commit, and sends nothing else.
-- Answering a `progress` by itself changes no file, and leaves the backlog as it was. Among other
-  requests, its room is only peeked at, unless a `get` or a `save` names it too. But `serve` may
-  write as it opens, closes or takes an idle turn, even if its input is all `progress`.
-- While it answers a batch of requests, `serve` waits for no more input and takes no idle turn.
-
-The replies are proved right for the pages that they're worked out from. It's only tested that those
-are the pages that the store returned, that a room is unavailable only if its page couldn't be read,
-and that every request gets one line, in order, with the right text.
-
-**The replay** says that every room holds the acknowledged answers only after it has compared each
-room's sheet with its own list of them.
-
-## What's checked at run time
-
-Every page, record, bookmark and checkpoint that's read has to match its checksum, and a page's
-changes have to follow each other with no gap in their versions. A replay compares each review, and
-at the end every page, with the answers that were acknowledged.
+- **A read lacks no committed change** that the scan found or that has been committed since. Each
+  byte is what its latest change says, provided that the pages and records from the files were
+  right. On that condition, each page and record that the store writes is right too.
+- **A commit succeeds only after the log has synced all of its changes,** and none of them goes to
+  `pages` before that. One that's refused for an unavailable page has logged nothing.
+- **A request works only on its own pages.** Opening a store reads no page, a read or a commit
+  touches only the pages that it names, and an idle turn repairs one at most.
+- **The log outlasts the repairs.** It's removed only after `pages` has been synced and a checkpoint
+  saved, and never past a change that a page is known to lack. No safe copy is written over.
+- **A failed write, sync or removal stops an open store,** which then refuses all work and changes
+  no file.
+- **The checks for wrong files come first.** A store opens only after `pages` and the log files that
+  it found have passed theirs. It then returns a page only after the label has passed, and logs a
+  commit or saves a checkpoint only after the check for a moved folder or `pages` has too.
+- **Pages and records decode to what was encoded.** Given a commit's bytes from its start, the scan
+  finds all of its records if it's whole, and refuses it if its end is missing.
+- **Replies are right for the pages that they're worked out from.** A save gets `ok` just if its
+  rooms are among those pages, and just those saves are committed, whole and in order. A `get` or a
+  `progress` includes the saves before it. No group of a save spills into another seat.
+- **A reply is sent only after the saves that are answered with it have been committed.** Answering
+  a `progress` by itself changes no file, and leaves the backlog as it was.
 
 ## What's only tested
 
-- That a restart finds every commit across the log's files, that the files give back what was
-  written, that a commit is all or nothing after a crash, and that the final contents equal those
-  from a full recovery. src/crashes.tests compares the store with a plain list and with a separate
-  full recovery. It tries a kill, a power cut, a failed write and a failed sync at each write of a
-  run, and then again at each write of the recovery. It also fails each file call of a run in turn,
-  reads included, and goes on working. test/real_kills.py sends real SIGKILLs to a replay and then
-  to its recovery.
-- That idle turns get to every page, even after a read error, and that the log is then released.
-  That a recovery's checkpoints write less than its repairs do.
-- That damage is reported, and that a damaged or unreadable page doesn't hold up the others.
-- That a missing, older or foreign file never gives a wrong page, and that a refusal changes no
-  file. src/wrong_files.tests tries each file in turn after random work and faults, and
-  test/wrong_files.py does so through the commands. The crash tests show that no sound store is
-  refused.
-- That a running command shows and changes only its own store. src/replacements.tests replaces its
-  folder or its files in seven ways, at each read of its input and each write of its output.
-  test/copied_folders.py uses real kills, `cp`, `mv` and hard links, and paths such as `db/.`.
-- That `serve`'s replies and sheets are those of one request at a time, however its input is split
-  or timed, and that after a fault it holds the saves up to some line, with all that got `ok`.
-  src/senders.tests compares it with a plain list, with a fault at each write and at each file call.
-  test/serve.py kills it with real SIGKILLs, and resends.
-- That a run's `get` and `save` requests get the same replies with or without `progress` lines,
-  unless one of those stops the store.
-- That `serve` takes the requests that are waiting without waiting for more, shares syncs, takes its
-  idle turns and then rests.
-- The line about dropped bytes, and the exit status on a full disk.
-- The replay's waits, their median and the longest, on a clock that the tests move. Its list of
-  acknowledged answers and the fingerprint are only tested too.
+`stet test --thorough --scripts` runs the tests. No proof follows the files through a crash, limits
+a wait, or shows that a valid request succeeds.
+
+- **Crashes.** A restart finds every commit, each is all or nothing, the files give back what was
+  written, no sound store is refused, and the final contents equal those from a full recovery.
+  src/crashes.tests tries a kill, a power cut and a disk failure at each write of a run, and again
+  at each write of its recovery. test/real_kills.py sends real kills.
+- **Idle turns.** They get to every page, even past one that's damaged or can't be read, and the log
+  is then removed.
+- **What the checks for wrong files catch.** src/wrong_files.tests tries missing, older, linked and
+  other stores' files, and src/replacements.tests replaces them under a running command. The scripts
+  with those names in test/ use real files.
+- **The rest of `serve`.** That includes what each line means, that replies come from the pages that
+  the store returned, their text and order, and when it shares a sync, takes a turn or rests.
+  src/senders.tests compares it with a plain list of answers, however the input is split and
+  whatever fails. test/serve.py kills it and resends.
+- **What the commands print.** That includes warnings, exit statuses, fingerprints and the replay's
+  waits. A replay also checks the store as it runs, against its own list of acknowledged answers.
