@@ -59,7 +59,8 @@ that applies:
 3. `error room 7 unavailable`, if that room's page is damaged or can't be read.
 
 A `progress` counts every earlier save, but it repairs no page and writes no file. If its room's
-page is behind, it replays the missing changes in memory each time.
+page is behind, it replays the missing changes in memory each time. `serve` may still write as it
+opens, closes or takes an idle turn, even if its input is all `progress`.
 
 A sender may wait for each reply, or send many lines at once and read the replies as they come.
 Saves that are waiting together share a sync. After a kill, a power cut or a disk failure, the store
@@ -186,11 +187,13 @@ The command goes on, and says so on standard error:
 - **The checks for wrong files come first.** A store opens only after `pages` and the log files that
   it found have passed theirs. It then returns a page only after the label has passed, and logs a
   commit or saves a checkpoint only after the check for a moved folder or `pages` has too.
-- **Pages and records decode to what was encoded.** Given a commit's bytes from its start, the scan
-  finds all of its records if it's whole, and refuses it if its end is missing.
+- **Pages and records decode to what was encoded,** given that a page's changes are numbered from 1.
+  From a commit's start, the scan finds all of its records if it's whole, and refuses it if its end
+  is missing.
 - **Replies are right for the pages that they're worked out from.** A save gets `ok` just if its
   rooms are among those pages, and just those saves are committed, whole and in order. A `get` or a
-  `progress` includes the saves before it. No group of a save spills into another seat.
+  `progress` includes the earlier saves that are answered with it. No group of a save spills into
+  another seat.
 - **A reply is sent only after the saves that are answered with it have been committed.** Answering
   a `progress` by itself changes no file, and leaves the backlog as it was.
 
